@@ -1,0 +1,118 @@
+// Finds the three-hour windows that hold too many plays, given only the times at which they start.
+part proofs/windows
+
+pub const length = 3h
+
+// The most plays that one window may hold.
+pub type Limit = Int where it >= 0, "can't be negative"
+
+// The plays at the positions `from..to`, which are too many for the one window that holds them.
+pub data Breach { from: Size, to: Size }
+
+// A window includes the moment at which it opens, and not the one at which it closes.
+pub spec fn is_inside(start: Moment, opens: Moment) -> Bool {
+  0 <= start.micros() - opens.micros() < 3 * 60 * 60 * 1_000_000
+}
+
+pub spec fn is_in_order(starts: [Moment]) -> Bool {
+  every j in 0..starts.size {
+    every i in 0..j { starts[i] <= starts[j] }
+  }
+}
+
+pub spec fn is_over_limit(starts: [Moment], opens: Moment, limit: Int) -> Bool {
+  starts.count(start => is_inside(start, opens)) > limit
+}
+
+// The breach has more plays than the limit, and they're exactly those of the window that opens at
+// the first of them.
+pub spec fn is_real(breach: Breach, starts: [Moment], limit: Int) -> Bool {
+  breach.from < breach.to <= starts.size
+    and breach.to - breach.from > limit
+    and every at, start in starts {
+      is_inside(start, starts[breach.from]) == (breach.from <= at < breach.to)
+    }
+}
+
+// The breach has every play of the window that opens at `opens`.
+pub spec fn covers(breach: Breach, starts: [Moment], opens: Moment) -> Bool {
+  every at, start in starts {
+    if is_inside(start, opens) { breach.from <= at < breach.to }
+  }
+}
+
+// No breach repeats another, or is part of one.
+pub spec fn are_separate(breaches: [Breach]) -> Bool {
+  every j in 0..breaches.size {
+    every i in 0..j {
+      breaches[i].from < breaches[j].from and breaches[i].to < breaches[j].to
+    }
+  }
+}
+
+// Returns the breaches in order. A window whose plays are all part of a fuller one isn't a breach
+// of its own.
+pub fn find_breaches(starts: [Moment], limit: Limit) -> List<Breach> {
+  proved require is_in_order(starts)
+  claim every breach in result { is_real(breach, starts, limit) }
+  claim are_separate(result)
+
+  // No breach is missed, at whatever moment its window opens.
+  claim every opens: Moment {
+    if is_over_limit(starts, opens, limit) {
+      any breach in result { covers(breach, starts, opens) }
+    }
+  }
+
+  // No breach repeats another, or is part of one.
+  claim every j in 0..result.size {
+    every i in 0..j {
+      result[i].from < result[j].from and result[i].to < result[j].to
+    }
+  }
+
+  // A window loses no play by sliding forward to its first one, so only those windows are tried.
+  var breaches = List<Breach>(), to = 0
+  for from, opens in starts {
+    invariant from <= to <= starts.size
+    invariant if from == 0 { to == 0 } else { window_ends_at(starts, from - 1, to) }
+    invariant every breach in breaches { breach.from < from and breach.to <= to }
+    invariant every breach in breaches { is_real(breach, starts, limit) }
+    invariant are_separate(breaches)
+    invariant if from > 0 and to - from >= limit {
+      breaches.size > 0 and breaches[breaches.size - 1].to == to
+    }
+
+    invariant every first in 0..from {
+      if is_crowded(starts, first, limit) {
+        any breach in breaches { reaches(breach, starts, first) }
+      }
+    }
+
+    previous_to = to
+    while to < starts.size and starts[to] - opens < length {
+      invariant previous_to <= to <= starts.size
+      invariant to == 0 or starts[to - 1] - opens < length
+
+      to += 1
+    }
+
+    if to > previous_to and to - from > limit {
+      prove from == 0 or starts[from - 1] < opens
+      prove is_real(Breach { from, to }, starts, limit)
+      breaches.push(Breach { from, to })
+    }
+
+    prove if is_crowded(starts, from, limit) { reaches(breaches[breaches.size - 1], starts, from) }
+  }
+
+  prove every opens: Moment {
+    if is_over_limit(starts, opens, limit) {
+      any breach in breaches { covers(breach, starts, opens) }
+    }
+  } by {
+    crowded_windows_suffice(starts, limit, breaches, opens)
+  }
+
+  breaches
+}
