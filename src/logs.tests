@@ -1,0 +1,108 @@
+const header = "show,artist,album,title,start\n"
+const good_row = "Drive,Queen,Jazz,Mustapha,2027-01-06T14:05:00-05:00\n"
+
+fn problems_in(contents: [u8]) -> List<Text> {
+  parse("a.csv", contents).problems.map(problem => "{problem.line else 0}: {problem.message}")
+}
+
+test "an entry keeps what was written, and where" {
+  expect parse("a.csv", header + good_row) == Log {
+    name: "a.csv",
+    entries: [
+      Entry {
+        log_name: "a.csv",
+        line: 2,
+        show: "Drive",
+        artist: Name { written: "Queen", key: "queen" },
+        album: Name { written: "Jazz", key: "jazz" },
+        title: Name { written: "Mustapha", key: "mustapha" },
+        start: Moment.from_seconds(1_799_262_300),
+        written_start: "2027-01-06T14:05:00-05:00",
+      },
+    ],
+  }
+}
+
+test "a spreadsheet's export is read" {
+  log = parse(
+    "a.csv",
+    "\u{feff}\"Start\",Label, TITLE ,Album,Artist,Show\r\n\r\n,,,,,\r\n"
+      + `2027-01-06 19:05:00Z,CBS,Fantasy (12" mix),, "Earth, Wind & Fire" ,Drive`,
+  )
+
+  expect log.problems == []
+  expect log.entries.map(entry => "{entry.line}|{entry.artist.written}|{entry.title.written}")
+    == [`4|Earth, Wind & Fire|Fantasy (12" mix)`]
+}
+
+test "the offset decides the moment" {
+  text = each("2027-01-06T19:05:00Z", "2027-01-06 14:05:00-0500", "2027-01-07T00:35:00+05:30")
+  expect parse_start(text) == Moment.from_seconds(1_799_262_300)
+}
+
+test "a time that can't be pinned down is a problem, and the next line is still read" {
+  malformed = "isn't a real date and time in the form 2027-01-06T14:05:00-05:00"
+  (start, reason) = each(
+    ("2026-11-01T01:30:00", "has no offset from UTC"),
+    ("2026-11-01T01:30:00-00:00", "has an unknown offset from UTC"),
+    ("2026-11-01T01:30:00-0000", "has an unknown offset from UTC"),
+    ("2026-11-01T01:30:00-00", "has an unknown offset from UTC"),
+    ("2026-11-01 01:30:00 EST", malformed),
+    ("2027-02-29T01:30:00-05:00", malformed),
+    ("2027-01-06T25:00:00-05:00", malformed),
+    ("2027-01-06T14:05-05:00", malformed),
+    ("14:05:00-05:00", malformed),
+  )
+
+  contents = "{header}Drive,Queen,Jazz,Jealousy,{start}\n{good_row}"
+  expect problems_in(contents) == ["2: the start time \"{start}\" {reason}"]
+  expect parse("a.csv", contents).entries.map(entry => entry.line) == [3]
+}
+
+test "a damaged line costs only itself" {
+  (row, problem) = each(
+    ("Drive,Queen,Jazz,Jealousy,", "the start time is blank"),
+    ("Drive", "the line has 1 cell, and the header has 5"),
+    (
+      "Drive,Earth, Wind,,Fantasy,2027-01-06T14:05:00Z",
+      "the line has 6 cells, and the header has 5",
+    ),
+    (
+      "Drive,\"Queen,Jazz,Jealousy,2027-01-06T14:05:00Z",
+      "the line isn't valid CSV: a quote isn't closed",
+    ),
+  )
+
+  contents = "{header}{row}\n{good_row}"
+  expect problems_in(contents) == ["2: {problem}"]
+  expect parse("a.csv", contents).entries.map(entry => entry.line) == [3]
+}
+
+test "a line in another encoding is a problem" {
+  expect problems_in(concat([header, "Drive,Bj", [0xf6], "rk,Post,Isobel,2027-01-06T14:05:00Z"]))
+    == ["2: the line isn't UTF-8"]
+}
+
+test "an entry with no artist is a problem, and is kept" {
+  contents = "{header}Drive, ,Jazz,Jealousy,2027-01-06T14:05:00Z"
+  expect problems_in(contents) == ["2: the artist is blank"]
+  expect parse("a.csv", contents).entries.size == 1
+}
+
+test "a log needs its header, but no entries" {
+  expect problems_in(header) == []
+  expect problems_in("\n") == ["0: it's empty, without even a header"]
+  expect problems_in(good_row + good_row) == [`1: the header has no "show" column`]
+  expect problems_in("Start,{header}") == [`1: the header has more than one "start" column`]
+}
+
+test "whatever damages a row, it's an entry or a problem" (changes: List<(u8, u8)>) {
+  var row = copy good_row.trim().bytes
+  for (position, byte) in changes.first_items(8) {
+    if byte != '\n' { row[Int(position) % row.size] = byte }
+  }
+
+  log = parse("a.csv", concat([header, row, "\n", good_row]))
+  expect log.entries.any(entry => entry.line == 2) or log.problems.any(problem => problem.line == 2)
+  expect log.entries.any(entry => entry.line == 3)
+}
