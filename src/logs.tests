@@ -1,4 +1,5 @@
-const header = "show,artist,album,title,start\n"
+import ./helpers { header }
+
 const good_row = "Drive,Queen,Jazz,Mustapha,2027-01-06T14:05:00-05:00\n"
 
 fn problems_in(contents: [u8]) -> List<Text> {

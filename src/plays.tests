@@ -1,0 +1,32 @@
+import ./helpers { log_of }
+
+// Returns the lines on which each play is logged. The first row is line 2.
+fn lines_by_play(rows: [Str]) -> List<List<Int>> {
+  timeline(log_of(rows).entries).map(play => play.entries.map(entry => entry.line))
+}
+
+test "a repeat is one play, whatever its show, album, spelling or offset" {
+  expect lines_by_play([
+    "Drive,Queen,Jazz,Mustapha,2027-01-06T14:05:00-05:00",
+    "Drive,ABBA,Arrival,Tiger,2027-01-06T14:09:00-05:00",
+    "Evening,QUEEN,,mustapha,2027-01-06T19:05:00Z",
+  ]) == [[2, 4], [3]]
+}
+
+test "another moment, artist or title is another play" {
+  other = each(
+    "Drive,Queen,Jazz,Mustapha,2026-11-01T01:30:01-04:00",
+    "Drive,Queen,Jazz,Mustapha,2026-11-01T01:30:00-05:00",
+    "Drive,ABBA,Jazz,Mustapha,2026-11-01T01:30:00-04:00",
+    "Drive,Queen,Jazz,Jealousy,2026-11-01T01:30:00-04:00",
+  )
+
+  expect lines_by_play(["Drive,Queen,Jazz,Mustapha,2026-11-01T01:30:00-04:00", other]) == [[2], [3]]
+}
+
+test "plays are ordered by real time, and not by the clock on the wall" {
+  expect lines_by_play([
+    "Night,Queen,Jazz,Jealousy,2026-11-01T01:10:00-05:00",
+    "Night,Queen,Jazz,Mustapha,2026-11-01T01:50:00-04:00",
+  ]) == [[3], [2]]
+}
