@@ -1,0 +1,62 @@
+import ./helpers { log_of }
+
+const limits = Limits { artist: 2, album: 1 }
+
+// Describes each breach by its rule and the titles of its plays.
+fn breaches_in(all_logs: [Log]) -> List<Text> {
+  check(all_logs, limits).findings.flat_map(finding => finding.breaches.map(breach => {
+    titles = finding.plays[breach.from..breach.to].map(play => play.identity.title)
+    "{finding.rule.name}: {titles.join(" ")}"
+  }))
+}
+
+test "a breach crosses shows, logs and midnight" {
+  monday =
+    log_of(["Late,Queen,,a,2027-01-04T22:30:00-05:00", "Later,Queen,,b,2027-01-04T23:59:00-05:00"])
+  tuesday = log_of(["Night,queen,,c,2027-01-05T01:29:59-05:00"])
+  expect check([monday], limits).verdict == :clean
+  expect breaches_in([tuesday, monday]) == ["artist: a b c"]
+}
+
+test "when the clocks go forward, plays are closer than they look" {
+  log = log_of([
+    "N,Queen,Jazz,a,2027-03-14T01:00:00-05:00", "N,Queen,Jazz,b,2027-03-14T04:30:00-04:00",
+  ])
+  expect breaches_in([log]) == ["album: a b"]
+}
+
+test "when the clocks go back, plays are further apart than they look" {
+  log = log_of([
+    "N,Queen,Jazz,a,2026-11-01T00:30:00-04:00", "N,Queen,Jazz,b,2026-11-01T02:45:00-05:00",
+  ])
+  expect breaches_in([log]) == []
+}
+
+test "overlapping logs don't make a breach, but playing a track again does" {
+  log = log_of(["Drive,Queen,Jazz,a,2027-01-06T14:00:00Z"])
+  expect check([log, log, log], limits).verdict == :clean
+  expect breaches_in([log, log_of(["Drive,Queen,Jazz,a,2027-01-06T15:00:00Z"])]) == ["album: a a"]
+}
+
+test "a compilation is one album" {
+  log = log_of(["D,Queen,Now 5,a,2027-01-06T14:00:00Z", "D,ABBA,Now 5,b,2027-01-06T14:05:00Z"])
+  expect breaches_in([log]) == ["album: a b"]
+}
+
+test "a play counts toward an album that only one of its entries names" {
+  bare = log_of(["D,Queen,,a,2027-01-06T14:00:00Z"])
+  full = log_of(["D,Queen,Jazz,a,2027-01-06T14:00:00Z", "D,Queen,Jazz,b,2027-01-06T14:05:00Z"])
+  expect breaches_in([bare, full]) == ["album: a b"]
+}
+
+test "an artist and an album with one name are counted apart" {
+  log = log_of(["D,Queen,Queen,a,2027-01-06T14:00:00Z", "D,Queen,Jazz,b,2027-01-06T14:05:00Z"])
+  expect check([log], limits).verdict == :clean
+}
+
+test "a problem is never clean, and doesn't hide a breach" {
+  vague = log_of(["D,Queen,Jazz,a,2027-01-06T14:00:00"])
+  busy = log_of(["D,Queen,Jazz,a,2027-01-06T14:00:00Z", "D,Queen,Jazz,b,2027-01-06T14:05:00Z"])
+  expect check([log_of([]), vague], limits).verdict == :incomplete
+  expect check([vague, busy], limits).verdict == :breached
+}
