@@ -1,4 +1,6 @@
 // Holds every artist and album to its limit, across all the logs at once.
+part proofs/audit
+
 import ./logs { Entry, Log }
 import ./plays { Play }
 import ./windows { Breach, Limit }
@@ -7,8 +9,12 @@ pub type Rule = artist | album
 
 pub data Limits { artist: Limit, album: Limit }
 
+spec fn Limits.under(self, rule: Rule) -> Int {
+  if rule is :artist { @artist } else { @album }
+}
+
 // All the plays of one artist or album that went over its limit. The breaches point into `plays`.
-pub data Finding { rule: Rule, limit: Limit, plays: List<Play>, breaches: List<Breach> }
+pub data Finding { rule: Rule, key: Text, limit: Limit, plays: List<Play>, breaches: List<Breach> }
 
 // :incomplete means that no breach was found, but something couldn't be checked.
 pub type Verdict = clean | breached | incomplete
@@ -25,27 +31,109 @@ fn Rule.key_of(self, entry: Entry) -> Text {
   }
 }
 
-fn starts_of(timeline: [Play]) -> List<Moment> { timeline.map(play => play.identity.start) }
+// The harm that the program is for: these entries are different plays of one artist or album in the
+// three hours from `opens`, and there are more of them than the limit.
+data Excess { key: Text, opens: Moment, entries: List<Entry> }
 
-// Checks the entries of one artist or album.
-fn check_name(entries: [Entry], rule: Rule, limit: Limit) -> Finding {
-  timeline = plays.timeline(entries)
-  breaches = windows.find_breaches(starts_of(timeline), limit)
-  Finding { rule, limit, plays: timeline, breaches }
+spec fn Excess.occurs_in(self, logged: [Entry], rule: Rule, limit: Int) -> Bool {
+  @key.size > 0
+    and @entries.size > limit
+    and @entries.all_distinct(entry => plays.identify(entry))
+    and every entry in @entries {
+      logged.has(entry) and rule.key_of(entry) == @key and windows.is_inside(entry.start, @opens)
+    }
 }
 
-fn check_rule(entries: [Entry], rule: Rule, limit: Limit) -> List<Finding> {
-  var findings = List<Finding>()
-  for key, group in entries.group_by(entry => rule.key_of(entry)) {
-    if key.is_empty() { continue }
-    finding = check_name(group, rule, limit)
-    if not finding.breaches.is_empty() { findings.push(finding) }
+spec fn Finding.lists(self, breach: Breach, entry: Entry) -> Bool {
+  any at, play in @plays { breach.from <= at < breach.to and play.entries.has(entry) }
+}
+
+// One breach has all the entries of the excess.
+spec fn Finding.reports(self, excess: Excess) -> Bool {
+  any breach in @breaches {
+    every entry in excess.entries { @lists(breach, entry) }
+  }
+}
+
+spec fn Finding.is_true_to(self, group: [Entry]) -> Bool {
+  plays.are_plays_of(@plays, group)
+    and windows.are_separate(@breaches)
+    and every breach in @breaches {
+      windows.is_real(breach, @plays.map(play => play.identity.start), @limit)
+    }
+}
+
+spec fn Finding.is_justified(self, logged: [Entry], rule: Rule, limit: Int) -> Bool {
+  @rule == rule
+    and @limit == limit
+    and @key.size > 0
+    and @breaches.size > 0
+    and @is_true_to(logged.filter(entry => rule.key_of(entry) == @key))
+}
+
+// `group` is all the entries that count toward `key`.
+fn check_name(key: Str, group: [Entry], rule: Rule, limit: Limit) -> Finding {
+  claim result.key == key and result.rule == rule and result.limit == limit
+  claim result.is_true_to(group)
+  claim every excess: Excess {
+    if excess.occurs_in(group, rule, limit) { result.reports(excess) }
+  } by {
+    excess_is_reported(result, group, excess)
+  }
+
+  timeline = plays.timeline(group)
+  breaches = windows.find_breaches(timeline.map(play => play.identity.start), limit)
+  Finding { rule, key, limit, plays: timeline, breaches }
+}
+
+fn check_rule(logged: [Entry], rule: Rule, limit: Limit) -> List<Finding> {
+  claim every finding in result { finding.is_justified(logged, rule, limit) }
+  claim result.all_distinct(finding => finding.key)
+  claim every excess: Excess {
+    if excess.occurs_in(logged, rule, limit) {
+      any finding in result { finding.reports(excess) }
+    }
+  }
+
+  groups = logged.group_by(entry => rule.key_of(entry))
+  checked = groups.map((key, group) => check_name(key, group, rule, limit))
+  findings =
+    checked.filter(finding => not finding.key.is_empty() and not finding.breaches.is_empty())
+
+  prove every excess: Excess {
+    if excess.occurs_in(logged, rule, limit) {
+      any finding in findings { finding.reports(excess) }
+    }
+  } by {
+    prove logged.has(excess.entries[0])
+    prove groups.has(excess.key)
+    if groups.get(excess.key) is some(group) {
+      prove group == logged.filter(entry => rule.key_of(entry) == excess.key)
+      prove excess.occurs_in(group, rule, limit)
+      prove any finding in checked { finding.key == excess.key and finding.reports(excess) }
+    }
   }
 
   findings
 }
 
 pub fn check(all_logs: [Log], limits: Limits) -> Audit {
+  spec logged = all_logs.flat_map(log => log.entries)
+
+  // No breach is missed.
+  claim every rule: Rule, excess: Excess {
+    if excess.occurs_in(logged, rule, limits.under(rule)) {
+      any finding in result.findings { finding.rule == rule and finding.reports(excess) }
+    }
+  }
+
+  // Every breach is real, and is reported once.
+  claim every finding in result.findings {
+    finding.is_justified(logged, finding.rule, limits.under(finding.rule))
+  }
+
+  claim result.findings.all_distinct(finding => (finding.rule, finding.key))
+
   // An entry that couldn't be placed might complete a breach in any log, so none is called clean.
   claim (result.verdict is :clean)
     == (result.findings.is_empty() and every log in all_logs { log.problems.is_empty() })

@@ -13,23 +13,23 @@ pub fn identify(entry: Entry) -> Identity {
   Identity { start: entry.start, artist: entry.artist.key, title: entry.title.key }
 }
 
+// No play counts twice, is lost or is made up, and each has all of its own entries and no others.
+pub spec fn are_plays_of(plays: [Play], entries: [Entry]) -> Bool {
+  plays.all_distinct(play => play.identity)
+    and (every entry in entries {
+      any play in plays { play.identity == identify(entry) }
+    })
+    and every play in plays {
+      play.entries.size > 0
+        and play.entries == entries.filter(entry => identify(entry) == play.identity)
+    }
+}
+
 // Returns each play once, in the order that they started.
 pub fn timeline(entries: [Entry]) -> List<Play> {
+  claim are_plays_of(result, entries)
   claim every j in 0..result.size {
     every i in 0..j { result[i].identity.start <= result[j].identity.start }
-  }
-
-  // No play counts twice.
-  claim result.all_distinct(play => play.identity)
-
-  // No play is lost or made up, and each has all of its own entries and no others.
-  claim every entry in entries {
-    any play in result { play.identity == identify(entry) }
-  }
-
-  claim every play in result {
-    play.entries.size > 0
-      and play.entries == entries.filter(entry => identify(entry) == play.identity)
   }
 
   entries
