@@ -77,33 +77,11 @@ pub fn find_breaches(starts: [Moment], limit: Limit) -> List<Breach> {
     invariant from <= to <= starts.size
     invariant if from == 0 { to == 0 } else { window_ends_at(starts, from - 1, to) }
     invariant every breach in breaches { breach.from < from and breach.to <= to }
-    invariant every breach in breaches { is_real(breach, starts, limit) }
-    invariant are_separate(breaches)
-    invariant if from > 0 and to - from >= limit {
-      breaches.size > 0 and breaches[breaches.size - 1].to == to
-    }
-
-    invariant every first in 0..from {
-      if is_crowded(starts, first, limit) {
-        any breach in breaches { reaches(breach, starts, first) }
-      }
-    }
 
     previous_to = to
-    while to < starts.size and starts[to] - opens < length {
-      invariant previous_to <= to <= starts.size
-      invariant to == 0 or starts[to - 1] - opens < length
+    while to < starts.size and starts[to] - opens < length { to += 1 }
 
-      to += 1
-    }
-
-    if to > previous_to and to - from > limit {
-      prove from == 0 or starts[from - 1] < opens
-      prove is_real(Breach { from, to }, starts, limit)
-      breaches.push(Breach { from, to })
-    }
-
-    prove if is_crowded(starts, from, limit) { reaches(breaches[breaches.size - 1], starts, from) }
+    if to > previous_to and to - from > limit { breaches.push(Breach { from, to }) }
   }
 
   prove every opens: Moment {

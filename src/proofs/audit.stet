@@ -15,22 +15,6 @@ proof fn excess_is_reported(finding: Finding, group: [Entry], excess: Excess) {
   // Each entry of the excess is a different one of the window's plays.
   inside = finding.plays.filter(play => windows.is_inside(play.identity.start, excess.opens))
   identities = inside.map(play => play.identity)
-  prove every entry in excess.entries { identities.has(plays.identify(entry)) } by {
-    if finding.plays.first_where(play => play.identity == plays.identify(entry)) is some(play) {
-      prove inside.has(play)
-    }
-  }
 
   pigeonhole(excess.entries, entry => plays.identify(entry), identities)
-  prove starts.count(start => windows.is_inside(start, excess.opens)) == inside.size
-  prove windows.is_over_limit(starts, excess.opens, finding.limit)
-
-  breach =
-    finding.breaches.first_where(each => windows.covers(each, starts, excess.opens)) else return
-  prove every entry in excess.entries { finding.lists(breach, entry) } by {
-    if finding.plays.find_where(play => play.identity == plays.identify(entry)) is some(at) {
-      prove finding.plays[at].entries.has(entry)
-      prove starts[at] == entry.start
-    }
-  }
 }

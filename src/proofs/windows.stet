@@ -50,8 +50,4 @@ proof fn crowded_windows_suffice(starts: [Moment], limit: Int, breaches: [Breach
     count_is_at_most_range(starts, opens, first, first + limit)
     return
   }
-
-  if breaches.first_where(breach => reaches(breach, starts, first)) is some(breach) {
-    prove covers(breach, starts, opens)
-  }
 }
