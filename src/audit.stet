@@ -33,9 +33,9 @@ fn Rule.key_of(self, entry: Entry) -> Text {
 
 // The harm that the program is for: these entries are different plays of one artist or album in the
 // three hours from `opens`, and there are more of them than the limit.
-data Excess { key: Text, opens: Moment, entries: List<Entry> }
+data Excess { key: Text, opens: Moment, entries: List<Frozen<Entry>> }
 
-spec fn Excess.occurs_in(self, logged: [Entry], rule: Rule, limit: Int) -> Bool {
+spec fn Excess.occurs_in(self, logged: [Frozen<Entry>], rule: Rule, limit: Int) -> Bool {
   @key.size > 0
     and @entries.size > limit
     and @entries.all_distinct(entry => plays.identify(entry))
@@ -44,7 +44,7 @@ spec fn Excess.occurs_in(self, logged: [Entry], rule: Rule, limit: Int) -> Bool 
     }
 }
 
-spec fn Finding.lists(self, breach: Breach, entry: Entry) -> Bool {
+spec fn Finding.lists(self, breach: Breach, entry: Frozen<Entry>) -> Bool {
   any at, play in @plays { breach.from <= at < breach.to and play.entries.has(entry) }
 }
 
@@ -55,7 +55,7 @@ spec fn Finding.reports(self, excess: Excess) -> Bool {
   }
 }
 
-spec fn Finding.is_true_to(self, group: [Entry]) -> Bool {
+spec fn Finding.is_true_to(self, group: [Frozen<Entry>]) -> Bool {
   plays.are_plays_of(@plays, group)
     and windows.are_separate(@breaches)
     and every breach in @breaches {
@@ -63,7 +63,7 @@ spec fn Finding.is_true_to(self, group: [Entry]) -> Bool {
     }
 }
 
-spec fn Finding.is_justified(self, logged: [Entry], rule: Rule, limit: Int) -> Bool {
+spec fn Finding.is_justified(self, logged: [Frozen<Entry>], rule: Rule, limit: Int) -> Bool {
   @rule == rule
     and @limit == limit
     and @key.size > 0
@@ -72,7 +72,7 @@ spec fn Finding.is_justified(self, logged: [Entry], rule: Rule, limit: Int) -> B
 }
 
 // `group` is all the entries that count toward `key`.
-fn check_name(key: Str, group: [Entry], rule: Rule, limit: Limit) -> Finding {
+fn check_name(key: Str, group: [Frozen<Entry>], rule: Rule, limit: Limit) -> Finding {
   claim result.key == key and result.rule == rule and result.limit == limit
   claim result.is_true_to(group)
   claim every excess: Excess {
@@ -86,7 +86,7 @@ fn check_name(key: Str, group: [Entry], rule: Rule, limit: Limit) -> Finding {
   Finding { rule, key, limit, plays: timeline, breaches }
 }
 
-fn check_rule(logged: [Entry], rule: Rule, limit: Limit) -> List<Finding> {
+fn check_rule(logged: [Frozen<Entry>], rule: Rule, limit: Limit) -> List<Finding> {
   claim every finding in result { finding.is_justified(logged, rule, limit) }
   claim result.all_distinct(finding => finding.key)
   claim every excess: Excess {

@@ -20,7 +20,8 @@ pub data Name { written: Text, key: Text }
 // Something that couldn't be checked. It has no line if it's about the whole log.
 pub data Problem { line: Int?, message: Text }
 
-pub data Log { name: Text, entries: List<Entry> = [], problems: List<Problem> = [] }
+// The entries are shared, since each goes on to be grouped by artist, by album and by play.
+pub data Log { name: Text, entries: List<Frozen<Entry>> = [], problems: List<Problem> = [] }
 
 // Where each column is in a row, which has `count` cells.
 type Columns { count: Size, show: Size, artist: Size, album: Size, title: Size, start: Size }
@@ -107,7 +108,7 @@ fn Log.add_row(edit self, line: Int, cells: [Text], columns: Columns) {
     @problems.push(Problem { line, message: "the artist is blank" })
   }
 
-  @entries.push(entry)
+  @entries.push(Frozen.of(entry))
 }
 
 pub fn Name.new(written: Str) -> Name { Name { written, key: names.key(written) } }

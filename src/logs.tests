@@ -10,7 +10,7 @@ test "an entry keeps what was written, and where" {
   expect parse("a.csv", header + good_row) == Log {
     name: "a.csv",
     entries: [
-      Entry {
+      Frozen.of(Entry {
         log_name: "a.csv",
         line: 2,
         show: "Drive",
@@ -19,7 +19,7 @@ test "an entry keeps what was written, and where" {
         title: Name { written: "Mustapha", key: "mustapha" },
         start: Moment.from_seconds(1_799_262_300),
         written_start: "2027-01-06T14:05:00-05:00",
-      },
+      }),
     ],
   }
 }

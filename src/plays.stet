@@ -4,7 +4,7 @@ import ./logs { Entry }
 // The show and the album are left out, since two logs may label the same play differently.
 pub data Identity { start: Moment, artist: Text, title: Text }
 
-pub data Play { identity: Identity, entries: List<Entry> }
+pub data Play { identity: Identity, entries: List<Frozen<Entry>> }
 
 pub fn identify(entry: Entry) -> Identity {
   claim result.start == entry.start
@@ -14,7 +14,7 @@ pub fn identify(entry: Entry) -> Identity {
 }
 
 // No play counts twice, is lost or is made up, and each has all of its own entries and no others.
-pub spec fn are_plays_of(plays: [Play], entries: [Entry]) -> Bool {
+pub spec fn are_plays_of(plays: [Play], entries: [Frozen<Entry>]) -> Bool {
   plays.all_distinct(play => play.identity)
     and (every entry in entries {
       any play in plays { play.identity == identify(entry) }
@@ -26,7 +26,7 @@ pub spec fn are_plays_of(plays: [Play], entries: [Entry]) -> Bool {
 }
 
 // Returns each play once, in the order that they started.
-pub fn timeline(entries: [Entry]) -> List<Play> {
+pub fn timeline(entries: [Frozen<Entry>]) -> List<Play> {
   claim are_plays_of(result, entries)
   claim every j in 0..result.size {
     every i in 0..j { result[i].identity.start <= result[j].identity.start }

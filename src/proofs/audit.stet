@@ -1,7 +1,7 @@
 // Why too many entries in a window always show up as a breach.
 part of audit
 
-proof fn excess_is_reported(finding: Finding, group: [Entry], excess: Excess) {
+proof fn excess_is_reported(finding: Finding, group: [Frozen<Entry>], excess: Excess) {
   spec starts = finding.plays.map(play => play.identity.start)
 
   require plays.are_plays_of(finding.plays, group)
