@@ -18,3 +18,18 @@
 3. A breach is reported once, with all the plays that caused it and no others.
 4. A play that's repeated in overlapping logs counts once, and different plays never count as one.
 5. An entry whose time can't be pinned down is reported, and its log is never called clean.
+
+## Other rules
+- There's one verdict for the whole run, and none for each log. An entry that can't be placed might
+  complete a breach in any of them.
+- A line that can't be read is a problem, and the lines after it are still checked. So are the other
+  logs, after a file that's missing or empty, or has a bad header.
+- A log with a header and no entries is clean. Blank lines and rows of blank cells are skipped.
+- A blank artist is a problem, though the play still counts toward its album. A blank show or title
+  is allowed.
+- If a play's entries name different albums, it counts once toward each.
+- A repeat within one log counts once too.
+- A limit of 0 allows no plays. It doesn't turn the rule off.
+- Times are compared to the microsecond.
+- The tables of breaches are in the order of their first plays. A repeated play is shown as its
+  first entry has it, with every place where it's logged.
