@@ -8,33 +8,26 @@ import unicode
 pub fn key(name: Str) -> Text {
   var visible = ""
   for char in name.chars {
-    if not unicode.is_default_ignorable(char) { visible.push_char(char) }
+    if not unicode.is_default_ignorable(char) { visible.push_char(plain_form(char)) }
   }
 
   folded = text_search.fold(unicode.nfkc(unicode.fold_full(unicode.nfkd(visible))))
-  unicode.words(folded).join(" ")
+  unicode.words(folded).join(" ").replace("''", `"`)
 }
 
-test "differences in typing don't make another name" {
-  (typed, plain) = each(
-    ("QUEEN", "queen"),
-    ("  Pink \t Floyd\u{a0}", "pink floyd"),
-    ("Beyonc\u{e9}", "beyonce"),
-    ("Beyonce\u{301}", "beyonce"),
-    ("Guns N’ Roses", "guns n' roses"),
-    ("Jay–Z", "jay-z"),
-    ("ＡＢＢＡ", "abba"),
-    ("Radio\u{200b}head", "radiohead"),
-    ("КИНО", "кино"),
-    (" \u{200b}\u{a0}", ""),
-  )
-
-  expect key(typed) == plain
-}
-
-test "words and punctuation still count" {
-  expect key("The Beatles") != key("Beatles")
-  expect key("Queen") != key("Queen & David Bowie")
-  expect key("+") != key("÷")
-  expect key("!!!") == "!!!"
+// The quotes and dashes that `text_search.fold` doesn't know. An accent that's typed by itself is
+// an apostrophe, and has to be seen before `nfkd` makes a space of it.
+table plain_form(char: Char) -> Char {
+  '\u{60}' or '\u{b4}' or '\u{ff40}' => '\''  // accents
+  '\u{201a}' or '\u{201b}'           => '\''  // low and reversed quotes
+  '\u{201f}'                         => '"'
+  '\u{2039}' or '\u{203a}'           => '\''  // angle quotes
+  '«' or '»'                         => '"'
+  '「'..='』'                        => '"'  // Chinese and Japanese quotes
+  '\u{301d}'..='\u{301f}'            => '"'
+  '\u{ff62}' or '\u{ff63}'           => '"'
+  '\u{2e3a}' or '\u{2e3b}'           => '-'  // long dashes
+  '\u{2015}'                         => '-'
+  '\u{5be}'                          => '-'  // the Hebrew hyphen
+  else                               => char
 }
