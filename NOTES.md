@@ -8,6 +8,10 @@
   a live session. The report says how many such entries each log has.
 - **Does "A feat. B" count toward A?** Not today: the whole cell is one name, since a "&" or a comma
   is as often part of a band's name.
+- **Should a letter that only looks accented be kept apart?** Today it's taken for the plain letter,
+  even where a language counts it as its own, as with Swedish å, Ukrainian ї and Vietnamese tones.
+  Two such names can raise a false alarm, which costs less than a missed breach. Cyrillic й, the
+  voicing marks of kana, and Indic and Thai vowel signs and tones all count.
 - **May two logs disagree on a play's start by a few seconds?** They count as two plays today. Any
   tolerance could also merge two real plays, and hide a breach.
 
@@ -25,6 +29,9 @@
 - A line that can't be read is a problem, and the lines after it are still checked. So are the other
   logs, after a file that's missing or empty, or has a bad header.
 - A log with a header and no entries is clean. Blank lines and rows of blank cells are skipped.
+- A name is blank only if nothing in it is visible.
+- Single and double quotes differ, but two apostrophes in a row are a double quote. A space still
+  parts two words, so "AC / DC" isn't "AC/DC".
 - A blank artist is a problem, though the play still counts toward its album. A blank show or title
   is allowed.
 - If a play's entries name different albums, it counts once toward each.

@@ -3,8 +3,8 @@ import text_search
 import unicode
 
 // Two names match if they have the same key. It ignores case, accents, spacing, invisible
-// characters and the style of quotes and dashes, which all vary with who typed the name. A blank
-// name's key is empty.
+// characters and the style of quotes and dashes, which all vary with who typed the name. Only a
+// blank name's key is empty.
 pub fn key(name: Str) -> Text {
   var visible = ""
   for char in name.chars {
@@ -12,13 +12,17 @@ pub fn key(name: Str) -> Text {
   }
 
   folded = text_search.fold(unicode.nfkc(unicode.fold_full(unicode.nfkd(visible))))
-  unicode.words(folded).join(" ").replace("''", `"`)
+
+  // Folding leaves nothing of a name such as "˚", which would then pass for a blank one.
+  words = unicode.words(if unicode.trim(folded).is_empty() { visible } else { folded })
+  words.join(" ").replace("''", `"`)
 }
 
 // The quotes and dashes that `text_search.fold` doesn't know. An accent that's typed by itself is
 // an apostrophe, and has to be seen before `nfkd` makes a space of it.
 table plain_form(char: Char) -> Char {
   '\u{60}' or '\u{b4}' or '\u{ff40}' => '\''  // accents
+  '\u{384}' or '\u{1ffd}'            => '\''
   '\u{201a}' or '\u{201b}'           => '\''  // low and reversed quotes
   '\u{201f}'                         => '"'
   '\u{2039}' or '\u{203a}'           => '\''  // angle quotes

@@ -25,7 +25,7 @@ test "words and punctuation still count" {
 
 test "every style of apostrophe is the same" {
   mark = each(
-    "`\u{b4}\u{2bb}\u{2bc}‘’\u{201a}\u{201b}\u{2032}\u{2039}\u{203a}\u{ff07}\u{ff40}".char_list()
+    "`\u{b4}\u{384}\u{1ffd}\u{2bb}\u{2bc}‘’\u{201a}\u{201b}\u{2032}\u{2039}\u{203a}\u{ff07}\u{ff40}".char_list()
   )
   expect key("Guns N{mark} Roses") == "guns n' roses"
   expect key("Don{mark}t") == "don't"
@@ -43,4 +43,107 @@ test "every style of dash is the same" {
     "\u{5be}\u{2010}\u{2011}\u{2012}–—\u{2015}\u{2212}\u{2e3a}\u{2e3b}\u{fe58}\u{fe63}\u{ff0d}".char_list()
   )
   expect key("Jay{mark}Z") == "jay-z"
+}
+
+// Each pair is as close as two real words get: one letter, vowel sign, tone or voicing mark apart.
+test "different names stay different, in any script" {
+  (one, other) = each(
+    ("Blink-182", "Blink-183"),
+    ("Part I", "Part II"),
+    ("Кино", "Кипо"),
+    ("Бой", "Бои"),
+    ("Άννα", "Άλλα"),
+    ("فيروز", "نيروز"),
+    ("حب", "جب"),
+    ("שיר", "שור"),
+    ("कल", "काल"),
+    ("दिल", "दल"),
+    ("ज़रा", "जरा"),
+    ("গান", "গুন"),
+    ("பல்", "பால்"),
+    ("ป่า", "ป้า"),
+    ("ปา", "ปู"),
+    ("バンド", "ハンド"),
+    ("パン", "バン"),
+    ("ビル", "ビール"),
+    ("周杰倫", "周華健"),
+    ("한", "하"),
+    ("ሰላም", "ሰለም"),
+    ("თამარ", "თამაზ"),
+    ("Արամ", "Արան"),
+    ("💙", "💜"),
+    ("ABBA", "\u{410}\u{412}\u{412}\u{410}"),
+  )
+
+  expect key(one) != key(other)
+  expect key("The {one} Band") != key("The {other} Band")
+}
+
+test "differences in typing don't make another name, in any script" {
+  (one, other) = each(
+    ("ΟΔΥΣΣΕΑΣ", "Οδυσσέας"),
+    ("Ёлка", "елка"),
+    ("Бой", "Бои\u{306}"),
+    ("مُحَمَّد", "محمد"),
+    ("שָׁלוֹם", "שלום"),
+    ("パン", "ハ\u{309a}ン"),
+    ("パン", "ﾊﾟﾝ"),
+    ("한", "\u{1112}\u{1161}\u{11ab}"),
+    ("IŞIK", "Işık"),
+    ("Straße", "STRASSE"),
+  )
+
+  expect key(one) == key(other)
+}
+
+// NOTES.md asks the owner about these.
+test "a letter that looks like another with an accent is taken for it" {
+  (one, other) = each(("Må", "Ma"), ("Mà", "Má"), ("Її", "Іі"), ("Ґрати", "Грати"), ("آمل", "أمل"))
+  expect key(one) == key(other)
+}
+
+fn chars_from(first: Char, last: Char) -> List<Char> {
+  var chars = List<Char>()
+  for code in Int(first)..=Int(last) {
+    if Char.of(u32(code)) is some(char) { chars.push(char) }
+  }
+
+  chars
+}
+
+test "no two letters or signs of a script have one key" {
+  (first, last) = each(
+    ('!', '@'),
+    ('a', 'z'),
+    ('α', 'ρ'),
+    ('σ', 'ω'),
+    ('а', 'я'),
+    ('ա', 'ֆ'),
+    ('א', 'ת'),
+    ('\u{627}', '\u{63a}'),  // Arabic
+    ('\u{641}', '\u{648}'),
+    ('\u{900}', '\u{97f}'),  // Devanagari
+    ('\u{980}', '\u{9ff}'),  // Bengali
+    ('\u{b80}', '\u{bff}'),  // Tamil
+    ('\u{e01}', '\u{e5b}'),  // Thai
+    ('ა', 'ჰ'),
+    ('\u{1200}', '\u{137f}'),  // Ethiopic
+    ('\u{3041}', '\u{30ff}'),  // kana
+    ('\u{4e00}', '\u{9fff}'),  // Han
+    ('\u{ac00}', '\u{d7a3}'),  // Hangul
+  )
+
+  // A sign is given a letter to sit on.
+  chars = chars_from(first, last)
+  sharing =
+    chars.group_by(char => key("{first}{char}{first}")).values().filter(same => same.size > 1)
+  expect sharing == []
+}
+
+// A blank album isn't checked, so a name that vanished would hide its breaches.
+test "a name with anything visible in it is never blank" {
+  visible = chars_from('!', '\u{1ffff}')
+    .filter(char => not char.is_space() and not unicode.is_default_ignorable(char))
+  expect visible.filter(char => key("{char}").is_empty()) == []
+  expect key(" ˚ ") == "˚"
 }
