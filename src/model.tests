@@ -1,21 +1,25 @@
-// Compares the printed report with a slow model of the spec, on generated logs.
+// Compares the real command's report and exit code with a slow model of the spec, on generated
+// logs.
+import random
 import time
-import ./audit { Limits }
+import server/scenarios { run_command, write_file }
 import ./helpers { header }
-import ./logs
-import ./report
+import ./main
 
 // The model knows a name by its number, and the program only sees its spelling.
 table Artist | number: Int | written: Str {
   bjork      | 1           | "Björk"
   loud_bjork | 1           | " BJORK"
   crosby     | 2           | "\"Crosby, Stills & Nash\""
+  band       | 3           | "バンド"
+  hand       | 4           | "ハンド"
 }
 
 table Album  | number: Int? | written: Str {
   post       | 1            | "Post"
   quiet_post | 1            | "post"
   hits       | 2            | "Hits"
+  blood_type | 3            | "Группа крови"
   single     | none         | ""
 }
 
@@ -24,69 +28,106 @@ table Zone | minutes: Int | written: Str {
   summer   | -240         | "-04:00"
   winter   | -300         | "-05:00"
   india    | 330          | "+05:30"
+  kiribati | 840          | "+14"
+  newfie   | -210         | "-0330"
 }
 
-// Plays start on a coarse grid, so that ties, repeats and plays on a window's edge are common.
-const step = 45m
-const steps_per_window = 4
+// What can be wrong with a row. Only one with no artist is still a play, and a blank one is
+// skipped.
+type Damage =
+  | no_offset
+  | unknown_offset
+  | no_such_day
+  | no_start
+  | extra_cell
+  | open_quote
+  | not_utf8
+  | no_artist
+  | blank
 
-type Slot = Int where 0 <= it <= 12
+data Track { artist: Artist, album: Album, title: Bool, zone: Zone, is_in_second_log: Bool }
+
+// `start` is in microseconds from `origin`.
+data Row { track: Track, start: Int, damage: Damage? = none }
+
+// Two hours before the end of 2027, in UTC.
+const origin = Moment.from_seconds(1_830_290_400)
+const second = 1_000_000
+const minute = 60 * second
+const window = 180 * minute
+const day = 24 * 60 * minute
+
 type Small = Int where 0 <= it <= 3
 
-data Row {
-  slot: Slot,
-  artist: Artist,
-  album: Album,
-  title: Bool,
-  zone: Zone,
-  is_in_second_log: Bool,
+// A breach is its rule, its number of plays, the whole seconds from the first of those to the last,
+// and every place where they're logged.
+type Described = (Text, Int, Int, List<Text>)
+
+fn Row.csv(self) -> List<u8> {
+  local = origin + 1s * @start.floor_div(second) + 1m * @track.zone.minutes
+  micros = @start.floor_mod(second)
+  clock = time.format(local)[..19] + if micros == 0 { "" } else { ".{micros.zero_pad(6)}" }
+  start = match @damage {
+    some(:no_offset) => clock
+    some(:unknown_offset) => "{clock}-00:00"
+    some(:no_such_day) => "2027-02-29{clock[10..]}Z"
+    some(:no_start) => ""
+    else => clock + @track.zone.written
+  }
+
+  artist = if @damage is some(:no_artist) { "" } else { @track.artist.written }
+  cells = "{artist},{@track.album.written},{@track.title},{start}"
+  match @damage {
+    some(:extra_cell) => concat(["Show,", cells, ",\n"])
+    some(:open_quote) => concat(["Show,", cells, ",\"\n"])
+    some(:not_utf8) => concat([[0xff], ",", cells, "\n"])
+    some(:blank) => concat([" ,,\r\n"])
+    else => concat(["Show,", cells, "\r\n"])
+  }
 }
 
-// A breach is its rule, its number of plays, and every place where those are logged.
-type Described = (Text, Int, List<Text>)
+fn Row.artist(self) -> Int? {
+  if @damage is none { @track.artist.number } else { none }
+}
 
-fn Row.csv(self) -> Text {
-  local = Moment.from_seconds(1_799_262_000) + step * @slot + 1m * @zone.minutes
-  start = time.format(local).replace("Z", @zone.written)
-  "Show,{@artist.written},{@album.written},{@title},{start}\n"
+fn Row.album(self) -> Int? {
+  if @damage is none | some(:no_artist) { @track.album.number } else { none }
 }
 
 // Tries every window for every name, and keeps those that aren't part of a fuller one.
-fn expected_breaches(rows: [Row], places: [Text], limits: Limits) -> List<Described> {
+fn expected_breaches(rows: [Row], places: [Text], rule: Str, limit: Int) -> List<Described> {
   var breaches = List<Described>()
-  for (rule, limit) in [("Artist", limits.artist), ("Album", limits.album)] {
-    for number in 1..=2 {
-      var over = List<(Int, Set<Text>)>()
-      for opens in -steps_per_window..=12 {
-        var played = Set<(Int, Int, Bool)>(), logged_at = Set<Text>()
-        for at, row in rows {
-          counts = if rule == "Artist" {
-            row.artist.number == number
-          } else {
-            row.album.number == number
-          }
-
-          if counts and opens <= row.slot < opens + steps_per_window {
-            played.add((row.slot, row.artist.number, row.title))
-            logged_at.add(places[at])
-          }
-        }
-
-        if played.size > limit { over.push_unique((played.size, logged_at)) }
-      }
-
-      for (count, logged_at) in over {
-        if over.any(other => other.0 > count and other.1.has_all(logged_at)) { continue }
-        breaches.push((rule, count, logged_at.keys().sorted()))
+  for number in 1..=4 {
+    var named = List<(Row, Text)>()
+    for at, row in rows {
+      if (if rule == "Artist" { row.artist() } else { row.album() }) == number {
+        named.push((row, places[at]))
       }
     }
+
+    // What a window holds only changes as one of its edges passes a play.
+    var over = List<Described>()
+    for (edge, _) in named {
+      for opens in [edge.start - window, edge.start - window + 1, edge.start, edge.start + 1] {
+        inside = named.filter(((row, _)) => opens <= row.start < opens + window)
+        played = Set.of(inside.map(((row, _)) => (row.start, row.artist() else 0, row.track.title)))
+        if played.size <= limit { continue }
+        starts = inside.map(((row, _)) => row.start).sorted()
+        seconds = (starts[starts.size - 1] - starts[0]) / second
+        over.push_unique((rule, played.size, seconds, inside.map(((_, place)) => place).sorted()))
+      }
+    }
+
+    breaches += over.filter(breach => {
+      not over.any(other => other.1 > breach.1 and breach.3.all(place => other.3.has(place)))
+    })
   }
 
-  breaches.sorted()
+  breaches
 }
 
 fn number_in(word: Str) -> Int {
-  word.trim_chars(ascii_set("(#)")).to_int() else panic("not a number")
+  word.trim_chars(ascii_set("(#)hms")).to_int() else panic("not a number")
 }
 
 // Reads the breaches back from the report, as a person would.
@@ -96,29 +137,116 @@ fn reported_breaches(text: Str) -> List<Described> {
     rule = section.cut(' ').0
     table_rows = section.lines().filter(line => line.contains(".csv:"))
     for line in section.lines() {
-      ["Breach:", count, .., first, "to", last] = line.words().list() else continue
+      ["Breach:", count, _, "in", hours, minutes, seconds, first, "to", last] =
+        line.words().list() else continue
+      span = number_in(hours) * 3600 + number_in(minutes) * 60 + number_in(seconds)
       places = table_rows[number_in(first) - 1..number_in(last)]
         .flat_map(row => row.words().filter(word => word.contains(".csv:")))
         .map(place => copy place.trim_suffix(","))
-      breaches.push((rule, number_in(count), places.sorted()))
+      breaches.push((rule, number_in(count), span, places.sorted()))
     }
   }
 
   breaches.sorted()
 }
 
-test "the report has exactly the model's breaches" (rows: List<Row>, artist: Small, album: Small) {
-  var files: List<List<Text>> = [[header], [header]], places = List<Text>()
+// Returns the place of each.
+fn reported_problems(text: Str) -> List<Text> {
+  text.split_text("\n\n")
+    .filter(section => section.starts_with("Couldn't be checked:"))
+    .flat_map(section => section.lines()[1..].map(line => copy line.trim().cut_text(": ").0))
+    .sorted()
+}
+
+fn expect_agreement(rows: [Row], artist_limit: Int, album_limit: Int) {
+  var files: List<List<List<u8>>> = [[copy header.bytes], [copy header.bytes]]
+  var places = List<Text>(), problems = List<Text>()
   for row in rows {
-    file = Int(row.is_in_second_log)
+    file = Int(row.track.is_in_second_log)
     files[file].push(row.csv())
-    places.push("{file}.csv:{files[file].size}")
+    place = "{file}.csv:{files[file].size}"
+    places.push(place)
+    if row.damage is not none | some(:blank) { problems.push(place) }
   }
 
-  all_logs = [logs.parse("0.csv", files[0].join("")), logs.parse("1.csv", files[1].join(""))]
-  limits = Limits { artist, album }
-  text = report.render(all_logs, audit.check(all_logs, limits))
-  expected = expected_breaches(rows, places, limits)
-  expect reported_breaches(text) == expected
-  expect text.contains("Result: clean") == expected.is_empty()
+  breaches = expected_breaches(rows, places, "Artist", artist_limit)
+    + expected_breaches(rows, places, "Album", album_limit)
+  exit_code = if not breaches.is_empty() { 1 } else if not problems.is_empty() { 3 } else { 0 }
+
+  scenarios.run(main.main, autostart: false, () => {
+    for file, lines in files { write_file("{file}.csv", lines.flatten()) }
+    outcome = run_command("--artist-limit {artist_limit} --album-limit {album_limit} 0.csv 1.csv")
+    expect reported_breaches(outcome.stdout) == breaches.sorted()
+    expect reported_problems(outcome.stdout) == problems.sorted()
+    expect outcome.stdout.contains("clean") == (exit_code == 0)
+    expect outcome.exit_code == exit_code
+  })
+}
+
+// Plays start on a coarse grid, so that ties, repeats and plays on a window's edge are common.
+type Slot = Int where 0 <= it <= 12
+const step = 45 * minute
+
+test "the report has exactly the model's breaches" (
+  played: List<(Track, Slot)>,
+  artist: Small,
+  album: Small,
+) with scenarios {
+  expect_agreement(played.map(((track, slot)) => Row { track, start: slot * step }), artist, album)
+}
+
+// Each of these looks like the first day to code that drops part of a date.
+table Day     | days: Int {
+  first       | 0
+  next        | 1
+  next_month  | 31
+  next_year   | 366
+  before_1970 | -21_184
+  far_future  | 2_900_000
+}
+
+table Nudge    | micros: Int {
+  exact        | 0
+  just_early   | -1
+  just_late    | 1
+  second_early | -second
+  second_late  | second
+}
+
+test "and on other days, just off the grid, and among bad rows" (
+  played: List<(Track, Day, Slot, Nudge, Damage?)>,
+  artist: Small,
+  album: Small,
+) with scenarios {
+  rows = played.map(((track, when, slot, nudge, damage)) => {
+    Row { track, start: when.days * day + slot * step + nudge.micros, damage }
+  })
+
+  expect_agreement(rows, artist, album)
+}
+
+// Generated lists are short, so this makes a station's week, with starts at any microsecond.
+test "and over a week of logs" (seed: u32, artist: Small, album: Small) with scenarios {
+  var rng = random.new(seed), rows = List<Row>()
+  for _ in 0..200 {
+    track = Track {
+      artist: Artist.all[rng.below(Artist.all.size)],
+      album: Album.all[rng.below(Album.all.size)],
+      title: rng.below(2) == 0,
+      zone: Zone.all[rng.below(Zone.all.size)],
+      is_in_second_log: rng.below(2) == 0,
+    }
+
+    damage = Damage.all.get(rng.below(10 * Damage.all.size))
+    row = Row { track, start: rng.below(7 * day), damage }
+    rows.push(row)
+
+    // Half the plays are logged again, or played again at or beside a window's edge.
+    again = Track { ..track, zone: :india, is_in_second_log: not track.is_in_second_log }
+    if [0, 1, window - 1, window, window + 1].get(rng.below(10)) is some(gap) {
+      rows.push(Row { track: again, start: row.start + gap })
+    }
+  }
+
+  expect_agreement(rows, artist, album)
 }
