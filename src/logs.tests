@@ -107,3 +107,84 @@ test "whatever damages a row, it's an entry or a problem" (changes: List<(u8, u8
   expect log.entries.any(entry => entry.line == 2) or log.problems.any(problem => problem.line == 2)
   expect log.entries.any(entry => entry.line == 3)
 }
+
+test "whatever damages a file, each line with a start on it is an entry or a problem" (
+  changes: List<(u8, u8)>,
+) {
+  var contents = concat([header, good_row.repeat(4)])
+  for (position, choice) in changes.first_items(8) {
+    // Half the changes are to bytes that have a meaning in CSV.
+    contents[Int(position) % contents.size] = if choice < 128 {
+      "\n\r\", \t"[Int(choice) % 6]
+    } else {
+      choice *% 37
+    }
+  }
+
+  log = parse("a.csv", contents)
+  accounted =
+    log.entries.map(entry => entry.line) + log.problems.filter_map(problem => problem.line)
+  if contents.starts_with(header) {
+    for at, line in contents.split('\n').list() {
+      if line.any(byte => byte.is_digit()) { expect accounted.has(at + 1) }
+    }
+  } else {
+    expect log.problems.size > 0 or log.entries.size == 4
+  }
+}
+
+// This tries every line of up to five of the characters that matter.
+test "only a line of spaces, commas and empty quotes is skipped" {
+  var lines: List<Text> = [""]
+  for _ in 0..5 {
+    lines = [""] + lines.flat_map(line => [",", "\"", " ", "\r", "x"].map(piece => line + piece))
+  }
+
+  for line in lines {
+    is_blank = line.trim_end().split(',').all(cell => cell.trim_chars(" ") is "" | `""`)
+    is_skipped = problems_in(header + line).is_empty()
+    if is_blank { expect is_skipped }
+    if is_skipped { expect not line.has('x') and line.count("\"") % 2 == 0 }
+  }
+}
+
+fn quoted(cell: Str) -> Text { "\"" + cell.replace("\"", "\"\"") + "\"" }
+
+test "any text reads back from its own column, in any order of columns" (
+  texts: [Text; 5],
+  ranks: [u8; 6],
+) {
+  [show, artist, album, title, other] = texts.map(text => text.replace("\n", " ")) else never
+  start = "2027-01-06T14:05:00-05:00"
+  written: List<(Text, Text)> = [
+    ("show", show),
+    ("Artist", artist),
+    ("ALBUM", album),
+    ("title", title),
+    ("start", start),
+    ("notes", other),
+  ]
+  columns = ranks.sorted_indexes((a, b) => a < b).map(at => written[at])
+  names_row = columns.map(column => column.0).join(",")
+  row = columns.map(column => quoted(column.1)).join(",")
+
+  [entry] = parse("a.csv", "{names_row}\n{row}").entries else panic("not one entry")
+  expect [
+    entry.show,
+    entry.artist.written,
+    entry.album.written,
+    entry.title.written,
+    entry.written_start,
+  ] == [show, artist, album, title, start].map(text => copy unicode.trim(text))
+}
+
+test "no part of a start can be left off" {
+  whole = "2027-01-06T14:05:00.5+05:30"
+  size = each(0..whole.size)
+  expect parse_start(whole[whole.size - size..]) fails Flaw { .. }
+
+  // An offset's minutes are optional.
+  if whole[..size] != "2027-01-06T14:05:00.5+05" {
+    expect parse_start(whole[..size]) fails Flaw { .. }
+  }
+}
