@@ -23,84 +23,198 @@ pub data Problem { line: Int?, message: Text }
 // The entries are shared, since each goes on to be grouped by artist, by album and by play.
 pub data Log { name: Text, entries: List<Frozen<Entry>> = [], problems: List<Problem> = [] }
 
-// Where each column is in a row, which has `count` cells.
-type Columns { count: Size, show: Size, artist: Size, album: Size, title: Size, start: Size }
+// Where each column is in the header, and so in a row.
+type Columns { header: List<Text>, show: Size, artist: Size, album: Size, title: Size, start: Size }
+  claim column_of(@header, "show") == @show and column_of(@header, "artist") == @artist
+  claim column_of(@header, "album") == @album and column_of(@header, "title") == @title
+  claim column_of(@header, "start") == @start
 
 type Flaw { message: Text }
 
 pub fn Log.unreadable(name: Str, message: Str) -> Log {
+  claim result.name == name and result.entries.is_empty() and result.problems.size == 1
+
   Log { name, problems: [Problem { line: none, message }] }
 }
 
+spec fn lines_of(contents: [u8]) -> List<List<u8>> {
+  (if contents.starts_with("\u{feff}") { contents[3..] } else { contents }).parts('\n')
+}
+
+spec fn is_blank(line: [u8]) -> Bool {
+  split_cells(line) returns cells and every cell in cells { cell.is_empty() }
+}
+
+spec fn has_one_column(header: [Text], name: Str) -> Bool {
+  header.count(cell => cell.lower_ascii() == name) == 1
+}
+
+spec fn is_header(cells: [Text]) -> Bool {
+  has_one_column(cells, "show")
+    and has_one_column(cells, "artist")
+    and has_one_column(cells, "album")
+    and has_one_column(cells, "title")
+    and has_one_column(cells, "start")
+}
+
+spec fn column_of(header: [Text], name: Str) -> Int? {
+  header.find_where(cell => cell.lower_ascii() == name)
+}
+
+spec fn cell_under(header: [Text], cells: [Text], name: Str) -> Text? {
+  if column_of(header, name) is some(at) { cells.get(at) } else { none }
+}
+
+// The microseconds since 1970 that a start means by RFC 3339, or none if it can't be pinned down.
+spec fn instant_of(start: [u8]) -> Int? {
+  if start.ends_with("-00:00") or start.ends_with("-0000") or start.ends_with("-00") { return none }
+  if not time.is_valid_timestamp(start) { return none }
+  (seconds, nanos, _) = time.parsed_timestamp(start) else return none
+  seconds * 1_000_000 + nanos / 1000
+}
+
+// The row has a cell for each column, and a start that can be pinned down.
+spec fn is_placed(header: [Text], cells: [Text]) -> Bool {
+  cells.size == header.size
+    and cell_under(header, cells, "start") is some(start)
+    and instant_of(start) is not none
+}
+
+spec fn is_flawless(header: [Text], cells: [Text]) -> Bool {
+  is_placed(header, cells)
+    and cell_under(header, cells, "artist") is some(artist)
+    and names.key(artist).size > 0
+}
+
+spec fn Name.is_from(self, cell: Text?) -> Bool { cell == @written and @key == names.key(@written) }
+
+spec fn Entry.records(self, header: [Text], cells: [Text]) -> Bool {
+  cell_under(header, cells, "show") == @show
+    and @artist.is_from(cell_under(header, cells, "artist"))
+    and @album.is_from(cell_under(header, cells, "album"))
+    and @title.is_from(cell_under(header, cells, "title"))
+    and cell_under(header, cells, "start") == @written_start
+    and instant_of(@written_start) == @start.micros()
+}
+
+spec fn Log.has_entry_on(self, line: Int) -> Bool {
+  any entry in @entries { entry.line == line }
+}
+
+spec fn Log.has_problem_on(self, line: Int) -> Bool {
+  any problem in @problems { problem.line == line }
+}
+
+spec fn needs_entry(header: [Text], row: [u8]) -> Bool {
+  split_cells(row) returns cells and is_placed(header, cells)
+}
+
+spec fn needs_problem(header: [Text], row: [u8]) -> Bool {
+  not is_blank(row) and not (split_cells(row) returns cells and is_flawless(header, cells))
+}
+
+// Each row at the positions `from..to` has an entry and a problem exactly if it needs them.
+spec fn Log.accounts_for(self, header: [Text], lines: [List<u8>], from: Int, to: Int) -> Bool {
+  0 <= from <= to <= lines.size and every at in from..to {
+    @has_entry_on(at + 1) == needs_entry(header, lines[at])
+      and @has_problem_on(at + 1) == needs_problem(header, lines[at])
+  }
+}
+
+// Each entry and problem is on one of those rows, and each entry says what its row does.
+spec fn Log.is_drawn_from(self, header: [Text], lines: [List<u8>], from: Int, to: Int) -> Bool {
+  0 <= from <= to <= lines.size
+    and (every problem in @problems { problem.line is some(line) and from < line <= to })
+    and @entries.all_distinct(entry => entry.line)
+    and every entry in @entries {
+      entry.log_name == @name
+        and from < entry.line <= to
+        and split_cells(lines[entry.line - 1]) returns cells
+        and entry.records(header, cells)
+    }
+}
+
 // A line that can't be read becomes a problem, and the lines after it are still read.
+// - The claims take a line's cells and a name's key as given. Working those out is only tested.
 pub fn parse(name: Str, contents: [u8]) -> Log {
-  var log = Log { name }, header: Columns? = none, line = 0
-  for bytes in (contents.strip_prefix("\u{feff}") else contents).split('\n') {
-    line += 1
-    {
-      cells = split_cells(bytes.trim_end())
-      if cells.all(cell => cell.is_empty()) { continue }
-      if header is some(columns) {
-        log.add_row(line, cells, columns)
-      } else {
-        header = find_columns(cells)
+  spec written = lines_of(contents)
+  spec top = written.find_where(line => not is_blank(line))
+
+  claim result.name == name
+
+  // No row is lost, changed or made up. A log with no header has a problem and nothing else.
+  claim if top is some(at) and split_cells(written[at]) returns header and is_header(header) {
+    result.accounts_for(header, written, at + 1, written.size)
+      and result.is_drawn_from(header, written, at + 1, written.size)
+  } else {
+    result.entries.is_empty() and result.problems.size == 1
+  }
+
+  // A log that could be called clean has no row that goes unchecked.
+  claim if result.problems.is_empty() {
+    every at, line in written {
+      is_blank(line) or top == at or any entry in result.entries {
+        entry.line == at + 1
+          and entry.artist.key.size > 0
+          and instant_of(entry.written_start) == entry.start.micros()
       }
-    } catch flaw {
-      log.problems.push(Problem { line, message: flaw.message })
-      if header is none { return log }
     }
   }
 
-  if header is none { Log.unreadable(name, "it's empty, without even a header") } else { log }
-}
-
-// Each line is read by itself, so that a quote that's left open can't swallow the entries after it.
-fn split_cells(line: [u8]) -> List<Text> {
-  text = line.utf8() else fail Flaw { message: "the line isn't UTF-8" }
-  leniency = csv.Leniency { quotes: :allow_stray, trim_around_quotes: true }
-  rows = csv.rows(csv.repair(text, ',', leniency), ',') catch e {
-    fail Flaw { message: "the line isn't valid CSV: {e.kind.message()}" }
+  lines = (contents.strip_prefix("\u{feff}") else contents).split('\n').list()
+  prove lines == written
+  first = lines.find_where(line => not is_skipped(line))
+    else return Log.unreadable(name, "it's empty, without even a header")
+  prove top == first
+  columns = find_columns(split_cells(lines[first])) catch flaw {
+    return Log { name, problems: [Problem { line: first + 1, message: flaw.message }] }
   }
 
-  rows.flat_map(row => row.map(cell => copy unicode.trim(cell)))
-}
+  var log = Log { name }
+  for at in first + 1..lines.size {
+    invariant log.name == name
+    invariant log.accounts_for(columns.header, written, first + 1, at)
+    invariant log.is_drawn_from(columns.header, written, first + 1, at)
 
-fn find_columns(header: [Text]) -> Columns {
-  Columns {
-    count: header.size,
-    show: find_column(header, "show"),
-    artist: find_column(header, "artist"),
-    album: find_column(header, "album"),
-    title: find_column(header, "title"),
-    start: find_column(header, "start"),
-  }
-}
-
-fn find_column(header: [Text], name: Str) -> Size {
-  at = header.find_where(cell => cell.lower_ascii() == name)
-    else fail Flaw { message: "the header has no \"{name}\" column" }
-  if header[at + 1..].any(cell => cell.lower_ascii() == name) {
-    fail Flaw { message: "the header has more than one \"{name}\" column" }
+    log.add_row(at + 1, lines[at], columns)
   }
 
-  at
+  log
 }
 
-fn Log.add_row(edit self, line: Int, cells: [Text], columns: Columns) {
-  if cells.size != columns.count {
-    found = cells.size.with_noun("cell", "cells")
-    fail Flaw { message: "the line has {found}, and the header has {columns.count}" }
+fn is_skipped(line: [u8]) -> Bool {
+  claim result == is_blank(line)
+
+  cells = split_cells(line) catch _ { return false }
+  cells.all(cell => cell.is_empty())
+}
+
+fn Log.add_row(edit self, line: Int, bytes: [u8], columns: Columns) {
+  claim @name == old @name
+  claim if needs_entry(columns.header, bytes) {
+    @entries.last() is some(added)
+      and @entries == old @entries + [added]
+      and added.log_name == @name
+      and added.line == line
+      and split_cells(bytes) returns cells
+      and added.records(columns.header, cells)
+  } else {
+    @entries == old @entries
   }
 
-  entry = Entry {
-    log_name: @name,
-    line,
-    show: cells[columns.show],
-    artist: Name(cells[columns.artist]),
-    album: Name(cells[columns.album]),
-    title: Name(cells[columns.title]),
-    start: parse_start(cells[columns.start]),
-    written_start: cells[columns.start],
+  claim if needs_problem(columns.header, bytes) {
+    @problems.last() is some(added) and @problems == old @problems + [added] and added.line == line
+  } else {
+    @problems == old @problems
+  }
+
+  entry = {
+    cells = split_cells(bytes)
+    if cells.all(cell => cell.is_empty()) { return }
+    read_entry(@name, line, cells, columns)
+  } catch flaw {
+    @problems.push(Problem { line, message: flaw.message })
+    return
   }
 
   // The entry is kept, since it still counts toward its album.
@@ -111,10 +225,74 @@ fn Log.add_row(edit self, line: Int, cells: [Text], columns: Columns) {
   @entries.push(Frozen.of(entry))
 }
 
+// Each line is read by itself, so that a quote that's left open can't swallow the entries after it.
+fn split_cells(line: [u8]) -> List<Text> {
+  text = line.trim_end().utf8() else fail Flaw { message: "the line isn't UTF-8" }
+  leniency = csv.Leniency { quotes: :allow_stray, trim_around_quotes: true }
+  rows = csv.rows(csv.repair(text, ',', leniency), ',') catch e {
+    fail Flaw { message: "the line isn't valid CSV: {e.kind.message()}" }
+  }
+
+  rows.flat_map(row => row.map(cell => copy unicode.trim(cell)))
+}
+
+fn find_columns(header: [Text]) -> Columns {
+  claim succeeds == is_header(header)
+  claim if succeeds { result.header == header }
+
+  Columns {
+    header,
+    show: find_column(header, "show"),
+    artist: find_column(header, "artist"),
+    album: find_column(header, "album"),
+    title: find_column(header, "title"),
+    start: find_column(header, "start"),
+  }
+}
+
+fn find_column(header: [Text], name: Str) -> Size {
+  claim succeeds == has_one_column(header, name)
+  claim if succeeds { column_of(header, name) == result }
+
+  at = header.find_where(cell => cell.lower_ascii() == name)
+    else fail Flaw { message: "the header has no \"{name}\" column" }
+  if header[at + 1..].any(cell => cell.lower_ascii() == name) {
+    fail Flaw { message: "the header has more than one \"{name}\" column" }
+  }
+
+  at
+}
+
+fn read_entry(log_name: Str, line: Int, cells: [Text], columns: Columns) -> Entry {
+  claim succeeds == is_placed(columns.header, cells)
+  claim if succeeds {
+    result.log_name == log_name and result.line == line and result.records(columns.header, cells)
+  }
+
+  if cells.size != columns.header.size {
+    found = cells.size.with_noun("cell", "cells")
+    fail Flaw { message: "the line has {found}, and the header has {columns.header.size}" }
+  }
+
+  Entry {
+    log_name,
+    line,
+    show: cells[columns.show],
+    artist: Name(cells[columns.artist]),
+    album: Name(cells[columns.album]),
+    title: Name(cells[columns.title]),
+    start: parse_start(cells[columns.start]),
+    written_start: cells[columns.start],
+  }
+}
+
 pub fn Name.new(written: Str) -> Name { Name { written, key: names.key(written) } }
 
 // Never guesses: without its offset, a local time can mean two moments when the clocks go back.
 fn parse_start(text: Str) -> Moment {
+  claim succeeds == (instant_of(text) is not none)
+  claim if succeeds { instant_of(text) == result.micros() }
+
   if text.is_empty() { fail Flaw { message: "the start time is blank" } }
 
   start = time.parse(text) else {
