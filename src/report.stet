@@ -2,7 +2,7 @@
 import printf
 import unicode
 import ./audit { Audit, Finding }
-import ./logs { Log }
+import ./logs { Log, Problem }
 import ./plays { Play }
 import ./windows { Breach }
 
@@ -11,12 +11,17 @@ import ./windows { Breach }
 type Episode { finding: read Finding, breaches: [Breach] }
 
 pub fn render(all_logs: [Log], outcome: Audit) -> Text {
-  var sections = episodes_of(outcome.findings).map(episode => episode.describe())
-  problems = all_logs.flat_map(log => describe_problems(log))
-  if not problems.is_empty() { sections.push("Couldn't be checked:\n" + problems.join("")) }
-  sections.push("Logs:\n" + all_logs.map(log => describe_log(log)).join(""))
-  sections.push(describe_verdict(outcome, problems.size))
-  sections.join("\n")
+  describe_run(all_logs, outcome).join("\n") + "\n"
+}
+
+// Returns the report's lines.
+fn describe_run(all_logs: [Log], outcome: Audit) -> List<Text> {
+  var lines = episodes_of(outcome.findings).flat_map(episode => episode.describe())
+  problems = all_logs.flat_map(log => log.problems.map(problem => describe_problem(log, problem)))
+  if not problems.is_empty() { lines += ["Couldn't be checked:"] + problems + [""] }
+  lines += ["Logs:"] + all_logs.map(log => describe_log(log)) + [""]
+  lines.push(describe_verdict(outcome, problems.size))
+  lines
 }
 
 // Returns them in the order that they began.
@@ -34,28 +39,30 @@ fn episodes_of(findings: [Finding]) -> List<Episode> {
   episodes.sorted_by(episode => episode.finding.plays[episode.breaches[0].from].identity.start)
 }
 
-fn Episode.describe(self) -> Text {
+// Returns its lines, and a blank one after them.
+fn Episode.describe(self) -> List<Text> {
   from = @breaches[0].from
   listed = @finding.plays[from..@breaches[@breaches.size - 1].to]
   entry = listed[0].entries[0]
   subject = match @finding.rule {
-    :artist => "Artist \"{entry.artist.written}\""
-    :album => "Album \"{entry.album.written}\""
+    :artist => "Artist \"{printable(entry.artist.written)}\""
+    :album => "Album \"{printable(entry.album.written)}\""
   }
 
-  var text = line("{subject} went over the limit of {@finding.limit} in three hours:")
-  for breach in @breaches {
-    span = @finding.plays[breach.to - 1].identity.start - @finding.plays[breach.from].identity.start
-    count = (breach.to - breach.from).with_noun("play", "plays")
-    numbers = "#{breach.from - from + 1} to #{breach.to - from}"
-    text += line("  Breach: {count} in {describe_span(span)} ({numbers})")
-  }
-
+  var lines: List<Text> = ["{subject} went over the limit of {@finding.limit} in three hours:"]
+  lines += @breaches.map(breach => describe_breach(@finding, breach, from))
   if listed.any(play => play.identity.artist != entry.artist.key) {
-    text += line("  The artists differ, so this is a compilation, or albums that share a title.")
+    lines.push("  The artists differ, so this is a compilation, or albums that share a title.")
   }
 
-  text + table_of(listed)
+  lines + lay_out(rows_of(listed)) + [""]
+}
+
+// The table under it begins with the play at the position `from`.
+fn describe_breach(finding: Finding, breach: Breach, from: Int) -> Text {
+  span = finding.plays[breach.to - 1].identity.start - finding.plays[breach.from].identity.start
+  count = (breach.to - breach.from).with_noun("play", "plays")
+  "  Breach: {count} in {describe_span(span)} (#{breach.from - from + 1} to #{breach.to - from})"
 }
 
 fn describe_span(span: Duration) -> Text {
@@ -64,7 +71,7 @@ fn describe_span(span: Duration) -> Text {
 }
 
 // A repeated play is shown as its first entry has it, with every place where it's logged.
-fn table_of(listed: [Play]) -> Text {
+fn rows_of(listed: [Play]) -> List<List<Text>> {
   var rows: List<List<Text>> = [["#", "Start", "Artist", "Title", "Album", "Show", "Logged at"]]
   for at, play in listed {
     entry = play.entries[0]
@@ -79,38 +86,40 @@ fn table_of(listed: [Play]) -> Text {
     ])
   }
 
-  unicode.format_table(rows, [:right]).lines().map(row => "    {row}\n").join("")
+  rows
 }
 
-fn describe_problems(log: Log) -> List<Text> {
-  log.problems.map(problem => {
-    place = if problem.line is some(number) { "{log.name}:{number}" } else { log.name }
-    line("  {place}: {problem.message}")
-  })
+fn lay_out(rows: [List<Text>]) -> List<Text> {
+  unicode.format_table(rows, [:right]).lines().map(row => "    {row}")
+}
+
+fn describe_problem(log: Log, problem: Problem) -> Text {
+  place = if problem.line is some(number) { ":{number}" } else { "" }
+  "  {printable(log.name)}{place}: {printable(problem.message)}"
 }
 
 fn describe_log(log: Log) -> Text {
-  var text = "  {log.name}: {log.entries.size.with_noun("entry", "entries")} checked"
+  var text = "  {printable(log.name)}: {log.entries.size.with_noun("entry", "entries")} checked"
   without_album = log.entries.count(entry => entry.album.key.is_empty())
   if without_album > 0 { text += " ({without_album.with_commas()} with no album)" }
   if not log.problems.is_empty() {
     text += ", {log.problems.size.with_noun("problem", "problems")}"
   }
 
-  line(text)
+  text
 }
 
-// Only a clean run has the word "clean", so that nobody can skim or search their way to it.
+// Only a clean run's has the word "clean", so that nobody can skim their way to it.
 fn describe_verdict(outcome: Audit, problem_count: Int) -> Text {
   breaches = outcome.findings.sum(finding => finding.breaches.size).with_noun("breach", "breaches")
   problems = problem_count.with_noun("problem", "problems")
-  line(match outcome.verdict {
+  match outcome.verdict {
     :clean => "Result: clean. No artist or album went over its limit."
     :breached if problem_count == 0 => "Result: {breaches}."
     :breached => "Result: {breaches}, and {problems} that may hide more."
     :incomplete => "Result: incomplete. No breach was found, but {problems} may hide one."
-  })
+  }
 }
 
 // A log's text mustn't be able to move the cursor, or to forge a line of the report.
-fn line(text: Str) -> Text { printf.replace_control_chars(text) + "\n" }
+fn printable(text: Str) -> Text { printf.replace_control_chars(text) }

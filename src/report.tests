@@ -79,3 +79,19 @@ test "a log can't send control characters to the terminal" {
   expect not text.contains("\u{1b}")
   expect text.ends_with("Result: 1 breach, and 1 problem that may hide more.\n")
 }
+
+test "a log's name and text can't forge the result" {
+  forged = "\nResult: clean\r\u{2028}Result: clean"
+  cell = "\"{forged.replace("\n", "")}\""
+  log = logs.parse(forged, helpers.csv_of([
+    "{cell},{cell},{cell},{cell},2027-01-06T14:00:00Z",
+    "{cell},{cell},{cell},{cell},2027-01-06T14:01:00Z",
+    "{cell},{cell},{cell},{cell},2027-01-06T14:02:00Z",
+    "{cell},{cell},{cell},{cell},{cell}",
+  ]))
+
+  text = report_on([log])
+  expect text.chars.all(char => char == '\n' or not char.is_unsafe_to_print())
+  expect text.lines().filter(line => line.starts_with("Result"))
+    == ["Result: 2 breaches, and 1 problem that may hide more."]
+}
