@@ -19,8 +19,60 @@ spec fn states(line: [u8], verdict: Verdict) -> Bool {
   line.starts_with("Result: ") and line.contains("clean") == (verdict is :clean)
 }
 
+spec fn Episode.has(self, finding: Finding, breach: Breach) -> Bool {
+  identical(@finding, finding) and @breaches.has(breach)
+}
+
+// Every breach is in an episode, and the episodes have no others, and none twice.
+spec fn are_episodes_of(episodes: [Episode], findings: [Finding]) -> Bool {
+  (every finding in findings {
+    every breach in finding.breaches {
+      any episode in episodes { episode.has(finding, breach) }
+    }
+  })
+    and episodes.sum(episode => episode.breaches.size)
+      == findings.sum(finding => finding.breaches.size)
+    and every episode in episodes {
+      findings.has(episode.finding)
+        and windows.are_separate(episode.breaches)
+        and every breach in episode.breaches { episode.finding.breaches.has(breach) }
+    }
+}
+
+spec fn begins_with(lines: [[u8]], first: [[u8]]) -> Bool {
+  first.size <= lines.size and lines[..first.size] == first
+}
+
+// The breach has a line, above a table that runs from before its first play to after its last.
+spec fn Episode.lists(self, breach: Breach, lines: [[u8]]) -> Bool {
+  @breaches.first() is some(first)
+    and @breaches.last() is some(last)
+    and first.from <= breach.from
+    and breach.to <= last.to
+    and lines.has(describe_breach(@finding, breach, first.from).bytes)
+}
+
 pub fn render(all_logs: [Log], outcome: Audit) -> Text {
   spec printed = result.parts('\n')
+  spec episodes = episodes_of(outcome.findings)
+
+  proved require every finding in outcome.findings { windows.are_separate(finding.breaches) }
+
+  // The report begins with the episodes, which between them have each breach once.
+  claim begins_with(printed, episodes.flat_map(episode => episode.describe()))
+
+  // No breach and no problem goes unprinted.
+  claim every finding in outcome.findings {
+    every breach in finding.breaches {
+      any episode in episodes {
+        episode.has(finding, breach) and episode.lists(breach, printed)
+      }
+    }
+  }
+
+  claim every log in all_logs {
+    every problem in log.problems { printed.has(describe_problem(log, problem)) }
+  }
 
   // The last line gives the result, and has the word "clean" exactly if the verdict is clean.
   // Whatever the logs hold, no other line begins as it does.
@@ -34,10 +86,27 @@ pub fn render(all_logs: [Log], outcome: Audit) -> Text {
 
 // Returns the report's lines.
 fn describe_run(all_logs: [Log], outcome: Audit) -> List<Text> {
+  proved require every finding in outcome.findings { windows.are_separate(finding.breaches) }
+  claim episodes_of(outcome.findings).flat_map(episode => episode.describe()).is_prefix_of(result)
+  claim every episode in episodes_of(outcome.findings) {
+    every breach in episode.breaches { episode.lists(breach, result) }
+  }
+
+  claim every log in all_logs {
+    every problem in log.problems { result.has(describe_problem(log, problem)) }
+  }
+
   claim result.last() is some(last) and states(last, outcome.verdict) and not last.has('\n')
   claim every at in 0..result.size - 1 { is_detail(result[at]) }
 
-  var lines = episodes_of(outcome.findings).flat_map(episode => episode.describe())
+  episodes = episodes_of(outcome.findings)
+  var lines = episodes.flat_map(episode => episode.describe())
+  prove every episode in episodes {
+    every breach in episode.breaches { episode.lists(breach, lines) }
+  } by {
+    prove episode.lists(breach, episode.describe())
+  }
+
   problems = all_logs.flat_map(log => log.problems.map(problem => describe_problem(log, problem)))
   if not problems.is_empty() { lines += ["Couldn't be checked:"] + problems + [""] }
   lines += ["Logs:"] + all_logs.map(log => describe_log(log)) + [""]
@@ -47,10 +116,30 @@ fn describe_run(all_logs: [Log], outcome: Audit) -> List<Text> {
 
 // Returns them in the order that they began.
 fn episodes_of(findings: [Finding]) -> List<Episode> {
+  proved require every finding in findings { windows.are_separate(finding.breaches) }
+  claim are_episodes_of(result, findings)
+
   var episodes = List<Episode>()
-  for finding in findings {
+  for done, finding in findings {
+    invariant are_episodes_of(episodes, findings[..done])
+
+    spec earlier = episodes
     var first = 0
     for at, breach in finding.breaches {
+      invariant 0 <= first <= at and (at < finding.breaches.size or first == at)
+      invariant earlier.is_prefix_of(episodes)
+      invariant every k in 0..first {
+        any episode in episodes { episode.has(finding, finding.breaches[k]) }
+      }
+
+      invariant episodes.sum(episode => episode.breaches.size)
+        == earlier.sum(episode => episode.breaches.size) + first
+      invariant every episode in episodes {
+        findings[..done + 1].has(episode.finding)
+          and windows.are_separate(episode.breaches)
+          and every each in episode.breaches { episode.finding.breaches.has(each) }
+      }
+
       if finding.breaches.get(at + 1) is some(next) and next.from < breach.to { continue }
       episodes.push(Episode { finding, breaches: finding.breaches[first..at + 1] })
       first = at + 1
@@ -62,6 +151,18 @@ fn episodes_of(findings: [Finding]) -> List<Episode> {
 
 // Returns its lines, and a blank one after them.
 fn Episode.describe(self) -> List<Text> {
+  spec first = @breaches[0].from
+  spec end = @breaches[@breaches.size - 1].to
+
+  // A line for each breach follows the heading. The table under those goes from the first breach's
+  // first play to the last one's last.
+  claim @breaches.map(breach => describe_breach(@finding, breach, first)).is_prefix_of(result[1..])
+  claim if windows.are_separate(@breaches) {
+    every breach in @breaches { @lists(breach, result) }
+  }
+
+  claim result.ends_with(lay_out(rows_of(@finding.plays[first..end])) + [""])
+
   claim every line in result { is_detail(line) }
 
   from = @breaches[0].from
@@ -83,6 +184,14 @@ fn Episode.describe(self) -> List<Text> {
 
 // The table under it begins with the play at the position `from`.
 fn describe_breach(finding: Finding, breach: Breach, from: Int) -> Text {
+  claim result.starts_with("  Breach: " + decimal_with_commas(breach.to - breach.from) + " play")
+  claim result.ends_with(
+    " (#"
+      + signed_decimal(breach.from - from + 1)
+      + " to #"
+      + signed_decimal(breach.to - from)
+      + ")"
+  )
   claim is_detail(result)
 
   span = finding.plays[breach.to - 1].identity.start - finding.plays[breach.from].identity.start
@@ -97,8 +206,24 @@ fn describe_span(span: Duration) -> Text {
   "{seconds / 3600}h {(seconds / 60 % 60).zero_pad(2)}m {(seconds % 60).zero_pad(2)}s"
 }
 
+spec fn shows(row: [Text], number: Int, play: Play) -> Bool {
+  play.entries.first() is some(entry)
+    and row is [label, start, artist, title, album, show, places]
+    and label == signed_decimal(number)
+    and start == entry.written_start
+    and show == entry.show
+    and artist == entry.artist.written
+    and title == entry.title.written
+    and album == entry.album.written
+    and places
+      == play.entries.map(each => each.log_name.bytes + ":" + signed_decimal(each.line)).join(", ")
+}
+
 // A repeated play is shown as its first entry has it, with every place where it's logged.
 fn rows_of(listed: [Play]) -> List<List<Text>> {
+  claim result.size == listed.size + 1
+  claim every at, play in listed { shows(result[at + 1], at + 1, play) }
+
   var rows: List<List<Text>> = [["#", "Start", "Artist", "Title", "Album", "Show", "Logged at"]]
   for at, play in listed {
     entry = play.entries[0]
@@ -123,6 +248,12 @@ fn lay_out(rows: [List<Text>]) -> List<Text> {
 }
 
 fn describe_problem(log: Log, problem: Problem) -> Text {
+  claim result.starts_with("  " + printable(log.name))
+    and result.ends_with(printable(problem.message))
+  claim if problem.line is some(number) {
+    result.starts_with("  " + printable(log.name) + ":" + signed_decimal(number) + ":")
+  }
+
   claim is_detail(result)
 
   place = if problem.line is some(number) { ":{number}" } else { "" }
