@@ -33,6 +33,10 @@ table exit_code(verdict: Verdict) -> u8 {
 
 // A file that can't be read is reported like any other problem, so the rest are still checked.
 fn read_log(file: cli.File) -> Log {
+  claim any io.read(path, _) returned contents {
+    path == file.path() and result == logs.parse(file.text(), contents)
+  } or (io.read failed _ and result.entries.is_empty() and result.problems.size == 1)
+
   contents = io.read(file.path()) catch e {
     return Log.unreadable(file.text(), "it can't be read: {e.reason}")
   }
@@ -40,9 +44,45 @@ fn read_log(file: cli.File) -> Log {
   logs.parse(file.text(), contents)
 }
 
+spec fn were_read(files: [cli.File], all_logs: [Log]) -> Bool {
+  all_logs.size == files.size and every at, file in files {
+    any read_log(asked) returned log { identical(asked, file) and identical(log, all_logs[at]) }
+  }
+}
+
 fn main() -> u8 {
+  // Every log on the command line is checked, against the limits given there.
+  claim before audit.check(all_logs, limits) {
+    any cli.read<Options>(_, _, _, _, _) returned options {
+      limits.artist == options.artist_limit
+        and limits.album == options.album_limit
+        and were_read(options.files, all_logs)
+    }
+  }
+
+  // The exit code is the verdict's, and only once its whole report has been printed.
+  // - With --help, `cli.read` ends the program with 0, and checks nothing.
+  claim audit.check.calls.size <= 1
+  claim if result != 2 and result != 4 {
+    any audit.check(all_logs, _) returned outcome {
+      io.printed() == report.render(all_logs, outcome).bytes
+        and (result == 0) == (outcome.verdict is :clean)
+        and (result == 1) == (outcome.verdict is :breached)
+        and (result == 3) == (outcome.verdict is :incomplete)
+    }
+  }
+
+  claim if result == 2 { cli.read failed _ }
+  claim if result == 4 { io.write_stdout failed _ }
+
   options = cli.read<Options>("playcheck") catch e { return cli.report(e) }
-  all_logs = options.files.map(file => read_log(file))
+  var all_logs = List<Log>()
+  for at, file in options.files {
+    invariant were_read(options.files[..at], all_logs)
+
+    all_logs.push(read_log(file))
+  }
+
   outcome =
     audit.check(all_logs, Limits { artist: options.artist_limit, album: options.album_limit })
   io.write_stdout(report.render(all_logs, outcome)) catch e {

@@ -289,4 +289,9 @@ fn describe_verdict(outcome: Audit, problem_count: Int) -> Text {
 }
 
 // A log's text mustn't be able to move the cursor, or to forge a line of the report.
-fn printable(text: Str) -> Text { printf.replace_control_chars(text) }
+fn printable(text: Str) -> Text {
+  claim every byte in result.bytes { byte >= ' ' }
+  claim result == text or any char in text.chars { char.is_unsafe_to_print() }
+
+  printf.replace_control_chars(text)
+}
