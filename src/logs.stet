@@ -41,8 +41,16 @@ spec fn lines_of(contents: [u8]) -> List<List<u8>> {
   (if contents.starts_with("\u{feff}") { contents[3..] } else { contents }).parts('\n')
 }
 
+spec fn has_writing(line: [u8]) -> Bool {
+  any byte in line {
+    '0' <= byte <= '9' or 'a' <= byte <= 'z' or 'A' <= byte <= 'Z'
+  }
+}
+
 spec fn is_blank(line: [u8]) -> Bool {
-  split_cells(line) returns cells and every cell in cells { cell.is_empty() }
+  not has_writing(line)
+    and split_cells(line) returns cells
+    and every cell in cells { cell.is_empty() }
 }
 
 spec fn has_one_column(header: [Text], name: Str) -> Bool {
@@ -150,10 +158,11 @@ pub fn parse(name: Str, contents: [u8]) -> Log {
     result.entries.is_empty() and result.problems.size == 1
   }
 
-  // A log that could be called clean has no row that goes unchecked.
+  // In a log that could be called clean, no row with a letter or a digit goes unchecked, however
+  // it was split into cells.
   claim if result.problems.is_empty() {
     every at, line in written {
-      is_blank(line) or top == at or any entry in result.entries {
+      not has_writing(line) or top == at or any entry in result.entries {
         entry.line == at + 1
           and entry.artist.key.size > 0
           and instant_of(entry.written_start) == entry.start.micros()
@@ -185,6 +194,7 @@ pub fn parse(name: Str, contents: [u8]) -> Log {
 fn is_skipped(line: [u8]) -> Bool {
   claim result == is_blank(line)
 
+  if line.any(byte => byte.is_letter() or byte.is_digit()) { return false }
   cells = split_cells(line) catch _ { return false }
   cells.all(cell => cell.is_empty())
 }
@@ -208,11 +218,8 @@ fn Log.add_row(edit self, line: Int, bytes: [u8], columns: Columns) {
     @problems == old @problems
   }
 
-  entry = {
-    cells = split_cells(bytes)
-    if cells.all(cell => cell.is_empty()) { return }
-    read_entry(@name, line, cells, columns)
-  } catch flaw {
+  if is_skipped(bytes) { return }
+  entry = read_entry(@name, line, split_cells(bytes), columns) catch flaw {
     @problems.push(Problem { line, message: flaw.message })
     return
   }
