@@ -43,7 +43,7 @@ spec fn begins_with(lines: [[u8]], first: [[u8]]) -> Bool {
   first.size <= lines.size and lines[..first.size] == first
 }
 
-// The breach has a line, above a table that runs from before its first play to after its last.
+// The breach has a line, and its plays are among those of the episode's table.
 spec fn Episode.lists(self, breach: Breach, lines: [[u8]]) -> Bool {
   @breaches.first() is some(first)
     and @breaches.last() is some(last)
@@ -121,6 +121,7 @@ fn episodes_of(findings: [Finding]) -> List<Episode> {
 
   var episodes = List<Episode>()
   for done, finding in findings {
+    // The earlier findings are dealt with, and so are this one's breaches before `first`.
     invariant are_episodes_of(episodes, findings[..done])
 
     spec earlier = episodes

@@ -6,10 +6,5 @@ proof fn lines_read_back(lines: [[u8]]) {
   claim lines.join("\n").parts('\n') == lines
   claim (lines.join("\n") + "\n").parts('\n') == lines + [""]
 
-  if lines.size > 1 {
-    lines_read_back(lines[..lines.size - 1])
-    parts_join(lines[..lines.size - 1].join("\n"), '\n', lines[lines.size - 1])
-  }
-
-  parts_join(lines.join("\n"), '\n', "")
+  if lines.size > 1 { lines_read_back(lines[..lines.size - 1]) }
 }
