@@ -14,6 +14,8 @@
   voicing marks of kana, and Indic and Thai vowel signs and tones all count.
 - **May two logs disagree on a play's start by a few seconds?** They count as two plays today. Any
   tolerance could also merge two real plays, and hide a breach.
+- **Is an entry with a blank artist or title a repeat of a full one at the same moment?** They count
+  as two plays today, which can raise a false alarm.
 
 ## Rules that must always hold
 1. No breach is missed. Three hours of real time can begin at any moment, and cross shows, log
@@ -22,6 +24,9 @@
 3. A breach is reported once, with all the plays that caused it and no others.
 4. A play that's repeated in overlapping logs counts once, and different plays never count as one.
 5. An entry whose time can't be pinned down is reported, and its log is never called clean.
+6. No row of a log is dropped: it's blank, an entry or a reported problem.
+7. Every breach and problem that's found is printed. Only a clean verdict gives a result line with
+   the word "clean", or a check that exits with 0.
 
 ## Other rules
 - There's one verdict for the whole run, and none for each log. An entry that can't be placed might

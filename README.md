@@ -41,7 +41,7 @@ for the T). A time with no offset, or with the "unknown" offset `-00:00`, is rep
 ## How plays count
 - **Windows.** A play counts at the moment it starts. Two plays exactly three hours apart are never
   in the same window.
-- **Names** match regardless of case, accents, spacing and the style of quotes and dashes. Words
+- **Names** match regardless of case, accents, extra spaces and the style of quotes and dashes. Words
   count, so "The Beatles" isn't "Beatles", and "A feat. B" is neither A nor B.
 - **Albums** are known by title alone, so that a compilation is one album. Log albums that share a
   title as, say, "Greatest Hits (Queen)". A play with a blank album counts only toward its artist.
@@ -51,16 +51,47 @@ for the T). A time with no offset, or with the "unknown" offset `-00:00`, is rep
   unless they're all part of a fuller window. Breaches that share plays are listed above one table.
 
 ## What's proved, and what's tested
-Proved, for any entries and limits, once the logs have been read:
+Proved, for any files and limits, of every run that comes to an exit code from the table above:
+
+**Reading**
+- Every log on the command line is checked, against the limits given there. One that can't be read,
+  or has no good header, is a problem.
+- Every row under the header is an entry or a problem with its line number, unless it's blank. A row
+  with a digit or a letter from A to Z is never taken for blank.
+- A row is an entry exactly when it has a cell for each column and a start that can be pinned down.
+  It's a problem exactly when it isn't blank, and lacks one of those or an artist.
+- Each entry has its own row's cells, and the moment that RFC 3339 gives its start. None is made up.
+
+**Counting**
 - No breach is missed, wherever its window begins and whichever logs its plays are in.
 - Every breach has more different plays than the limit, and has exactly the plays of that artist or
   album in one window. None repeats another, or is part of one.
 - A repeated play counts once, and no play is lost or made up.
-- The verdict is clean exactly when there's no breach and no log has a recorded problem.
+- The verdict is clean exactly when there's no breach and no log has a problem.
 
-Only tested: reading the logs, which includes working out each time and noticing those that can't
-be pinned down; matching names; the report's text; and the exit codes. One test compares the printed
-breaches with a slow model's, on generated logs.
+**Reporting**
+- Each breach has a line with its number of plays and their rows in the table, and the table is
+  given a row for each of those plays, with every place where it's logged.
+- Each problem has a line with its log, its line number and its message.
+- The last line begins with `Result:`, and has the word "clean" exactly when the verdict is clean.
+  No log can make another line begin that way. A name such as Clean Bandit can still put the word
+  elsewhere, so a script should use the exit code or the last line.
+- Exit codes 0, 1 and 3 are the verdict's, and come only once the whole report is written. 2 means
+  that the command line was refused, and 4 that writing failed. `--help` also exits with 0.
+
+The proofs rely on those of Stet's libraries, and they stop at these jobs, which are only tested:
+- **Splitting a line into cells.** Generated text is written as CSV and read back, and whole files
+  are damaged.
+- **Deciding which names match, and which are blank.** The tests have near pairs in many scripts,
+  and try every letter of the main alphabets and all the common Han and Hangul characters.
+- **The rest of the report:** laying out a table's rows, the headings, each breach's length of time,
+  the order of the tables, the totals and the wording.
+- **Not crashing.** Indexes and sums that aren't proved safe are checked at run time. A failed check
+  ends the run with 101 and no verdict.
+
+The whole command is also compared with a slow model, for its breaches, problems and exit code. The
+generated logs have bad rows, starts a microsecond either side of a window's edge, dates from 1969
+to thousands of years ahead, and a week of plays at any moment.
 
 All the logs are held in memory. 1,500,000 entries, or over eight years of radio, take about 4
 seconds and 0.8 GB.
