@@ -64,6 +64,19 @@ test "what can't be checked exits with 3, unless there's a breach too" with scen
   })
 }
 
+test "a log that has lost its line ends isn't called clean" with scenarios {
+  with_logs(() => {
+    write_file(
+      "flat.csv",
+      "show,artist,album,title,start,notes "
+        + "Late,Queen,Jazz,Mustapha,2027-01-04T23:00:00-05:00,request "
+        + "Late,Queen,Jazz,Jealousy,2027-01-04T23:04:00-05:00,request\n",
+    )
+
+    expect run_command("{limits} flat.csv").exit_code == 3
+  })
+}
+
 test "a wrong command line exits with 2, and has no verdict" with scenarios {
   arguments = each(
     limits,
