@@ -133,6 +133,31 @@ test "whatever damages a file, each line with a start on it is an entry or a pro
   }
 }
 
+// Whatever stands where a line should end, and whichever column comes last.
+test "a log with no problem has an entry for every play that was written" (
+  ranks: [u8; 6],
+  ends: [u8; 4],
+  other_end: Text,
+  is_quoted: Bool,
+) {
+  order = ranks.sorted_indexes((a, b) => a < b)
+  var contents = ""
+  for row, choice in ends {
+    cells: List<Text> = if row == 0 {
+      ["show", "artist", "album", "title", "start", "notes"]
+    } else {
+      ["Drive", "Queen", "Jazz", "Track {row}", "2027-01-06T14:0{row}:00Z", ""]
+    }
+
+    contents += order.map(at => if is_quoted { quoted(cells[at]) } else { cells[at] }).join(",")
+    line_ends: List<Text> = ["\n", "\r", "", " ", ",", "\u{85}", "\u{2028}", other_end]
+    contents += line_ends[Int(choice) % line_ends.size]
+  }
+
+  log = parse("a.csv", contents)
+  expect log.problems.size > 0 or log.entries.size == 3
+}
+
 // This tries every line of up to five of the characters that matter.
 test "only a line of spaces, commas and empty quotes is skipped" {
   var lines: List<Text> = [""]
