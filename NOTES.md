@@ -34,6 +34,8 @@
 - A line that can't be read is a problem, and the lines after it are still checked. So are the other
   logs, after a file that's missing or empty, or has a bad header.
 - A log with a header and no entries is clean. Blank lines and rows of blank cells are skipped.
+- A header with a time such as 14:05:00 in it is a bad header, since the log may have lost its line
+  ends.
 - A name is blank only if nothing in it is visible.
 - Single and double quotes differ, but two apostrophes in a row are a double quote. A space still
   parts two words, so "AC / DC" isn't "AC/DC".

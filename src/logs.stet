@@ -151,7 +151,10 @@ pub fn parse(name: Str, contents: [u8]) -> Log {
   claim result.name == name
 
   // No row is lost, changed or made up. A log with no header has a problem and nothing else.
-  claim if top is some(at) and split_cells(written[at]) returns header and is_header(header) {
+  claim if top is some(at)
+      and split_cells(written[at]) returns header
+      and is_header(header)
+      and not has_time_of_day(written[at]) {
     result.accounts_for(header, written, at + 1, written.size)
       and result.is_drawn_from(header, written, at + 1, written.size)
   } else {
@@ -159,14 +162,16 @@ pub fn parse(name: Str, contents: [u8]) -> Log {
   }
 
   // In a log that could be called clean, no row with a letter or a digit goes unchecked, however
-  // it was split into cells.
+  // it was split into cells, and no start is hidden in the header.
   claim if result.problems.is_empty() {
     every at, line in written {
-      not has_writing(line) or top == at or any entry in result.entries {
-        entry.line == at + 1
-          and entry.artist.key.size > 0
-          and instant_of(entry.written_start) == entry.start.micros()
-      }
+      not has_writing(line)
+        or (top == at and not has_time_of_day(line))
+        or any entry in result.entries {
+          entry.line == at + 1
+            and entry.artist.key.size > 0
+            and instant_of(entry.written_start) == entry.start.micros()
+        }
     }
   }
 
@@ -179,6 +184,12 @@ pub fn parse(name: Str, contents: [u8]) -> Log {
     return Log { name, problems: [Problem { line: first + 1, message: flaw.message }] }
   }
 
+  // Rows that have run into the header would pass for columns that are ignored.
+  if has_time_of_day(lines[first]) {
+    message = "the header has a time in it, so entries may have run into its line"
+    return Log { name, problems: [Problem { line: first + 1, message }] }
+  }
+
   var log = Log { name }
   for at in first + 1..lines.size {
     invariant log.name == name
@@ -189,6 +200,11 @@ pub fn parse(name: Str, contents: [u8]) -> Log {
   }
 
   log
+}
+
+// Looks for hours, minutes and seconds, which every start has, and "Time (UTC-05:00)" doesn't.
+fn has_time_of_day(line: [u8]) -> Bool {
+  line.map(byte => if byte.is_digit() { u8('0') } else { byte }).contains("0:00:00")
 }
 
 fn is_skipped(line: [u8]) -> Bool {

@@ -97,6 +97,12 @@ test "a log needs its header, but no entries" {
   expect problems_in("Start,{header}") == [`1: the header has more than one "start" column`]
 }
 
+test "a header can name a zone or a format, but can't hold a time" {
+  expect problems_in("Time (UTC-05:00),Length (hh:mm:ss),{header}") == []
+  expect problems_in("{header.trim()},{good_row}")
+    == ["1: the header has a time in it, so entries may have run into its line"]
+}
+
 test "whatever damages a row, it's an entry or a problem" (changes: List<(u8, u8)>) {
   var row = copy good_row.trim().bytes
   for (position, byte) in changes.first_items(8) {
