@@ -45,6 +45,17 @@ test "every style of dash is the same" {
   expect key("Jay{mark}Z") == "jay-z"
 }
 
+test "a name is the same with the marks of another keyboard" {
+  (one, other) = each(
+    ("ג\u{5f3}ירפות", "ג'ירפות"),
+    ("תנ\u{5f4}ך", "תנ\"ך"),
+    ("LOVE\u{301c}Destiny\u{301c}", "LOVE\u{ff5e}Destiny\u{ff5e}"),
+    ("''Truckin'''", `"Truckin'"`),
+  )
+
+  expect key(one) == key(other)
+}
+
 // Each pair is as close as two real words get: one letter, vowel sign, tone or voicing mark apart.
 test "different names stay different, in any script" {
   (one, other) = each(
