@@ -122,6 +122,34 @@ fn chars_from(first: Char, last: Char) -> List<Char> {
   chars
 }
 
+fn chars_that_are(property: Str) -> List<Char> {
+  ranges = unicode.property_ranges(property) else panic("not a property")
+  ranges.chunks(2).list().flat_map(range => chars_from(Char(u32(range[0])), Char(u32(range[1]))))
+}
+
+test "all that Unicode calls a dash is one" {
+  expect chars_that_are("Dash").filter(mark => key("a{mark}b") != "a-b") == []
+}
+
+test "all that Unicode calls a quote is one" {
+  expect chars_that_are("Quotation_Mark").filter(mark => key("a{mark}b") is not "a'b" | `a"b`) == []
+}
+
+// An accent that's typed by itself is left out, since its other form is a space under an accent.
+test "a character matches its wide, narrow and other forms" {
+  differing = chars_from('!', '\u{1ffff}').filter(char => {
+    other = unicode.nfkd("{char}")
+    not other.starts_with(" ") and key("a{char}b") != key("a{other}b")
+  })
+
+  expect differing == []
+}
+
+test "two apostrophes are a double quote, whatever is beside them" (choices: List<u8>) {
+  name = choices.map(choice => ["'", "\"", "a", " "][Int(choice) % 4]).join("")
+  expect key(name) == key(name.replace("\"", "''"))
+}
+
 test "no two letters or signs of a script have one key" {
   (first, last) = each(
     ('!', '@'),
