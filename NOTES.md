@@ -38,7 +38,8 @@
   ends.
 - A name is blank only if nothing in it is visible.
 - Single and double quotes differ, but two apostrophes in a row are a double quote. A space still
-  parts two words, so "AC / DC" isn't "AC/DC".
+  parts two words, so "AC / DC" isn't "AC/DC". A tilde is a dash, since it's typed for the Japanese
+  wave dash.
 - A blank artist is a problem, though the play still counts toward its album. A blank show or title
   is allowed.
 - If a play's entries name different albums, it counts once toward each.

@@ -8,30 +8,46 @@ import unicode
 pub fn key(name: Str) -> Text {
   var visible = ""
   for char in name.chars {
-    if not unicode.is_default_ignorable(char) { visible.push_char(plain_form(char)) }
+    if not unicode.is_default_ignorable(char) { visible.push_char(accent_as_quote(char)) }
   }
 
-  folded = text_search.fold(unicode.nfkc(unicode.fold_full(unicode.nfkd(visible))))
+  var plain = ""
+  for char in unicode.nfkd(visible).chars { plain.push_char(plain_form(char)) }
+  folded = text_search.fold(unicode.nfkc(unicode.fold_full(plain)))
 
   // Folding leaves nothing of a name such as "˚", which would then pass for a blank one.
   words = unicode.words(if unicode.trim(folded).is_empty() { visible } else { folded })
-  words.join(" ").replace("''", `"`)
+
+  // Quotes are taken apart first, so that a run of them pairs up in only one way.
+  words.join(" ").replace(`"`, "''").replace("''", `"`)
 }
 
-// The quotes and dashes that `text_search.fold` doesn't know. An accent that's typed by itself is
-// an apostrophe, and has to be seen before `nfkd` makes a space of it.
-table plain_form(char: Char) -> Char {
-  '\u{60}' or '\u{b4}' or '\u{ff40}' => '\''  // accents
-  '\u{384}' or '\u{1ffd}'            => '\''
-  '\u{201a}' or '\u{201b}'           => '\''  // low and reversed quotes
-  '\u{201f}'                         => '"'
-  '\u{2039}' or '\u{203a}'           => '\''  // angle quotes
-  '«' or '»'                         => '"'
-  '「'..='』'                        => '"'  // Chinese and Japanese quotes
-  '\u{301d}'..='\u{301f}'            => '"'
-  '\u{ff62}' or '\u{ff63}'           => '"'
-  '\u{2e3a}' or '\u{2e3b}'           => '-'  // long dashes
-  '\u{2015}'                         => '-'
-  '\u{5be}'                          => '-'  // the Hebrew hyphen
-  else                               => char
+// An accent that's typed by itself is an apostrophe, and has to be seen before `nfkd` makes a space
+// of it.
+table accent_as_quote(char: Char) -> Char {
+  '\u{b4}' or '\u{384}' or '\u{1ffd}'    => '\''
+  '\u{1fbd}' or '\u{1fbf}' or '\u{1ffe}' => '\''  // Greek breathings
+  else                                   => char
+}
+
+// The quotes and dashes that `nfkd` leaves and `text_search.fold` doesn't know.
+fn plain_form(char: Char) -> Char {
+  match char {
+    '\u{60}' | '\u{2ca}' | '\u{2cb}' => '\''   // accents
+    '\u{2b9}' | '\u{2bd}'..='\u{2bf}' => '\''  // letters that look like quotes
+    '\u{a78b}' | '\u{a78c}' => '\''
+    '\u{2ba}' | '\u{2ee}' => '"'
+    '\u{55a}' | '\u{5f3}' => '\''  // Armenian and Hebrew quotes
+    '\u{5f4}' => '"'
+    '\u{201a}' | '\u{201b}' => '\''  // low and reversed quotes
+    '\u{201f}' | '\u{2e42}' => '"'
+    '\u{2039}' | '\u{203a}' => '\''  // angle quotes
+    '«' | '»' => '"'
+    '\u{275b}' | '\u{275c}' => '\''  // ornamental quotes
+    '\u{275d}' | '\u{275e}' => '"'
+    '「'..='』' | '\u{301d}'..='\u{301f}' => '"'  // Chinese and Japanese quotes
+    '~' | '\u{2053}' => '-'                       // tildes, which are typed for the wave dash
+    '\u{2d7}' | '\u{2043}' => '-'                 // hyphens that Unicode doesn't call dashes
+    else => if unicode.category(char) is :dash_punctuation { '-' } else { char }
+  }
 }

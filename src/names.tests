@@ -31,16 +31,23 @@ test "every style of apostrophe is the same" {
   expect key("Don{mark}t") == "don't"
 }
 
+test "so is what's typed for an apostrophe in other scripts" {
+  mark = each(
+    "\u{2b9}\u{2bd}\u{2be}\u{2bf}\u{2ca}\u{2cb}\u{55a}\u{5f3}\u{1fbd}\u{1fbf}\u{1ffe}\u{275b}\u{275c}\u{a78b}\u{a78c}".char_list()
+  )
+  expect key("Don{mark}t") == "don't"
+}
+
 test "every style of double quote is the same" {
   mark = each(
-    "«»“”„\u{201f}\u{2033}「」『』\u{301d}\u{301e}\u{301f}\u{ff02}\u{ff62}\u{ff63}".char_list()
+    "\u{2ba}\u{2ee}\u{5f4}\u{275d}\u{275e}«»“”„\u{201f}\u{2033}「」『』\u{301d}\u{301e}\u{301f}\u{ff02}\u{ff62}\u{ff63}".char_list()
   )
   expect key("{mark}Heroes{mark}") == `"heroes"`
 }
 
 test "every style of dash is the same" {
   mark = each(
-    "\u{5be}\u{2010}\u{2011}\u{2012}–—\u{2015}\u{2212}\u{2e3a}\u{2e3b}\u{fe58}\u{fe63}\u{ff0d}".char_list()
+    "~\u{2d7}\u{2043}\u{5be}\u{2010}\u{2011}\u{2012}–—\u{2015}\u{2212}\u{2e3a}\u{2e3b}\u{fe58}\u{fe63}\u{ff0d}".char_list()
   )
   expect key("Jay{mark}Z") == "jay-z"
 }
