@@ -16,6 +16,11 @@ test "differences in typing don't make another name" {
   expect key(typed) == plain
 }
 
+test "the padding that a file's tag leaves isn't part of a name" {
+  expect key("Queen\u{0}\u{0}") == "queen"
+  expect key("\u{0}") == ""
+}
+
 test "words and punctuation still count" {
   expect key("The Beatles") != key("Beatles")
   expect key("Queen") != key("Queen & David Bowie")
