@@ -198,3 +198,11 @@ test "a name with anything visible in it is never blank" {
   expect visible.filter(char => key("{char}").is_empty()) == []
   expect key(" ˚ ") == "˚"
 }
+
+test "no invisible character changes a name, or makes one" {
+  invisible = (chars_that_are("Control") + chars_that_are("Default_Ignorable_Code_Point")).filter(
+    char => not char.is_space()
+  )
+  expect invisible.filter(char => key("{char}Bj{char}o{char}\u{308}rk {char}") != "bjork") == []
+  expect invisible.filter(char => key("{char}") != "") == []
+}
