@@ -36,7 +36,8 @@
 - A log with a header and no entries is clean. Blank lines and rows of blank cells are skipped.
 - A header with a time such as 14:05:00 in it is a bad header, since the log may have lost its line
   ends.
-- A name is blank only if nothing in it is visible.
+- Invisible and control characters in a name are ignored. A name is blank only if nothing in it is
+  visible.
 - Single and double quotes differ, but two apostrophes in a row are a double quote. A space still
   parts two words, so "AC / DC" isn't "AC/DC". A tilde is a dash, since it's typed for the Japanese
   wave dash.

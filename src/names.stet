@@ -8,7 +8,7 @@ import unicode
 pub fn key(name: Str) -> Text {
   var visible = ""
   for char in name.chars {
-    if not unicode.is_default_ignorable(char) { visible.push_char(accent_as_quote(char)) }
+    if not is_invisible(char) { visible.push_char(accent_as_quote(char)) }
   }
 
   var plain = ""
@@ -20,6 +20,11 @@ pub fn key(name: Str) -> Text {
 
   // Quotes are taken apart first, so that a run of them pairs up in only one way.
   words.join(" ").replace(`"`, "''").replace("''", `"`)
+}
+
+// A tab is a control character too, but it parts two words.
+fn is_invisible(char: Char) -> Bool {
+  unicode.is_default_ignorable(char) or (unicode.category(char) is :control and not char.is_space())
 }
 
 // An accent that's typed by itself is an apostrophe, and has to be seen before `nfkd` makes a space

@@ -193,8 +193,9 @@ test "no two letters or signs of a script have one key" {
 
 // A blank album isn't checked, so a name that vanished would hide its breaches.
 test "a name with anything visible in it is never blank" {
-  visible = chars_from('!', '\u{1ffff}')
-    .filter(char => not char.is_space() and not unicode.is_default_ignorable(char))
+  visible = (chars_from('!', '~') + chars_from('\u{a1}', '\u{1ffff}')).filter(
+    char => not char.is_space() and not unicode.is_default_ignorable(char)
+  )
   expect visible.filter(char => key("{char}").is_empty()) == []
   expect key(" ˚ ") == "˚"
 }
