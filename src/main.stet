@@ -33,6 +33,7 @@ table exit_code(verdict: Verdict) -> u8 {
 
 // A file that can't be read is reported like any other problem, so the rest are still checked.
 fn read_log(file: cli.File) -> Log {
+  claim result.name == file.text()
   claim any io.read(path, _) returned contents {
     path == file.path() and result == logs.parse(file.text(), contents)
   } or (io.read failed _ and result.entries.is_empty() and result.problems.size == 1)
