@@ -5,9 +5,18 @@
   told from two albums that share a title, such as "Greatest Hits". The title alone is used, since
   a false alarm costs less than a missed breach. The report points out where this may have happened.
 - **Does a blank album mean "no album" or "not known"?** It's taken as no album, as for a single or
-  a live session. The report says how many such entries each log has.
+  a live session, so an album that was left out by mistake can hide a breach. The report says how
+  many such entries each log has. A word such as "Single" or "N/A" is taken for an album's title.
 - **Does "A feat. B" count toward A?** Not today: the whole cell is one name, since a "&" or a comma
-  is as often part of a band's name.
+  is as often part of a band's name. This can hide a breach.
+- **Should "&" match "and", or "The Beatles" match "Beatles"?** Not today, which can hide a breach if
+  a station's logs spell a name both ways. So can a name that an earlier export garbled.
+- **Should a log that may have been cut short be called clean?** It is today, if it has only a header
+  or its last line has no line end but can still be read. An offset of +05:30 that's cut to +05 then
+  moves a play by half an hour. Reporting these would also flag silent days and many hand-made logs.
+- **Is a start such as 0001-01-01T00:00:00Z or 1970-01-01T00:00:00Z a real time?** Some programs
+  write those for an unknown one. Today it's taken as written, so that play can't complete a breach.
+  The alternative is to report any start before a year that the owner chooses.
 - **Should a letter that only looks accented be kept apart?** Today it's taken for the plain letter,
   even where a language counts it as its own, as with Swedish å, Ukrainian ї and Vietnamese tones.
   Two such names can raise a false alarm, which costs less than a missed breach. Cyrillic й, the
@@ -48,4 +57,5 @@
 - A limit of 0 allows no plays. It doesn't turn the rule off.
 - Times are compared to the microsecond.
 - The tables of breaches are in the order of their first plays. A repeated play is shown as its
-  first entry has it, with every place where it's logged.
+  first entry has it, with every place where it's logged. An album's table leaves out the entries
+  that don't name that album.

@@ -35,8 +35,9 @@ overlap, and cross both midnight and a clock change:
 ## Logs
 A log is CSV in UTF-8, with one entry on each line. Its header names the columns `show`, `artist`,
 `album`, `title` and `start`, in any order, and other columns are ignored. A start is a date and a
-time with seconds and an offset, as in `2027-03-13T23:10:00-05:00` (RFC 3339, and a space can stand
-for the T). A time with no offset, or with the "unknown" offset `-00:00`, is reported and not guessed.
+time with seconds and an offset, as in `2027-03-13T23:10:00-05:00` (RFC 3339, though a space can
+stand for the T, and the offset can be `-0500` or `-05`). A time with no offset, or with the
+"unknown" offset `-00:00`, is reported and not guessed.
 
 ## How plays count
 - **Windows.** A play counts at the moment it starts. Two plays exactly three hours apart are never
@@ -71,7 +72,8 @@ Proved, for any files and limits, of every run that comes to an exit code from t
 
 **Reporting**
 - Each breach has a line with its number of plays and their rows in the table, and the table is
-  given a row for each of those plays, with every place where it's logged.
+  given a row for each of those plays, with every place where it's logged under that artist or
+  album.
 - Each problem has a line with its log, its line number and its message.
 - The last line begins with `Result:`, and has the word "clean" exactly when the verdict is clean.
   No log can make another line begin that way. A name such as Clean Bandit can still put the word
@@ -82,8 +84,11 @@ Proved, for any files and limits, of every run that comes to an exit code from t
 The proofs rely on those of Stet's libraries, and they stop at these jobs, which are only tested:
 - **Splitting a line into cells.** Generated text is written as CSV and read back, and whole files
   are damaged.
+- **Noticing that entries have run into the header,** as when a log has lost its line ends. Logs are
+  generated with other text in place of those.
 - **Deciding which names match, and which are blank.** The tests have near pairs in many scripts,
-  and try every letter of the main alphabets and all the common Han and Hangul characters.
+  and try every letter of the main alphabets, all the common Han and Hangul characters, and all that
+  Unicode lists as quotes, dashes and control characters.
 - **The rest of the report:** laying out a table's rows, the headings, each breach's length of time,
   the order of the tables, the totals and the wording.
 - **Not crashing.** Indexes and sums that aren't proved safe are checked at run time. A failed check
