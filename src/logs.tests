@@ -147,6 +147,7 @@ test "a log with no problem has an entry for every play that was written" (
   is_quoted: Bool,
 ) {
   order = ranks.sorted_indexes((a, b) => a < b)
+  unquoted_end = other_end.replace("\"", "")  // Quotes would make a note of the rows between them.
   var contents = ""
   for row, choice in ends {
     cells: List<Text> = if row == 0 {
@@ -156,12 +157,18 @@ test "a log with no problem has an entry for every play that was written" (
     }
 
     contents += order.map(at => if is_quoted { quoted(cells[at]) } else { cells[at] }).join(",")
-    line_ends: List<Text> = ["\n", "\r", "", " ", ",", "\u{85}", "\u{2028}", other_end]
+    line_ends: List<Text> = ["\n", "\r", "", " ", ",", "\u{85}", "\u{2028}", unquoted_end]
     contents += line_ends[Int(choice) % line_ends.size]
   }
 
   log = parse("a.csv", contents)
   expect log.problems.size > 0 or log.entries.size == 3
+}
+
+test "a quoted note is only a note, even if it looks like rows" {
+  row = "Drive,Queen,Jazz,Mustapha,2027-01-06T14:05:00Z,"
+  log = parse("a.csv", "{header.trim()},notes\n{row}\"{row}\r{row}\"")
+  expect log.problems == [] and log.entries.size == 1
 }
 
 // This tries every line of up to five of the characters that matter.
