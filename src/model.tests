@@ -11,6 +11,7 @@ table Artist | number: Int | written: Str {
   bjork      | 1           | "Björk"
   loud_bjork | 1           | " BJORK"
   crosby     | 2           | "\"Crosby, Stills & Nash\""
+  the_crosby | 2           | "\"The Crosby, Stills and Nash\""
   band       | 3           | "バンド"
   hand       | 4           | "ハンド"
 }
@@ -19,8 +20,15 @@ table Album  | number: Int? | written: Str {
   post       | 1            | "Post"
   quiet_post | 1            | "post"
   hits       | 2            | "Hits"
+  hits_the   | 2            | "\"Hits, The\""
   blood_type | 3            | "Группа крови"
   single     | none         | ""
+}
+
+table Title  | number: Int | written: Str {
+  long_road  | 1           | "The Long and Winding Road"
+  terse_road | 1           | "Long&Winding Road"
+  theme      | 2           | "Theme"
 }
 
 table Zone | minutes: Int | written: Str {
@@ -45,7 +53,7 @@ type Damage =
   | no_artist
   | blank
 
-data Track { artist: Artist, album: Album, title: Bool, zone: Zone, is_in_second_log: Bool }
+data Track { artist: Artist, album: Album, title: Title, zone: Zone, is_in_second_log: Bool }
 
 // `start` is in microseconds from `origin`.
 data Row { track: Track, start: Int, damage: Damage? = none }
@@ -76,7 +84,7 @@ fn Row.csv(self) -> List<u8> {
   }
 
   artist = if @damage is some(:no_artist) { "" } else { @track.artist.written }
-  cells = "{artist},{@track.album.written},{@track.title},{start}"
+  cells = "{artist},{@track.album.written},{@track.title.written},{start}"
   match @damage {
     some(:extra_cell) => concat(["Show,", cells, ",\n"])
     some(:open_quote) => concat(["Show,", cells, ",\"\n"])
@@ -110,7 +118,8 @@ fn expected_breaches(rows: [Row], places: [Text], rule: Str, limit: Int) -> List
     for (edge, _) in named {
       for opens in [edge.start - window, edge.start - window + 1, edge.start, edge.start + 1] {
         inside = named.filter(((row, _)) => opens <= row.start < opens + window)
-        played = Set.of(inside.map(((row, _)) => (row.start, row.artist() else 0, row.track.title)))
+        played =
+          Set.of(inside.map(((row, _)) => (row.start, row.artist() else 0, row.track.title.number)))
         if played.size <= limit { continue }
         starts = inside.map(((row, _)) => row.start).sorted()
         seconds = (starts[starts.size - 1] - starts[0]) / second
@@ -232,7 +241,7 @@ test "and over a week of logs" (seed: u32, artist: Small, album: Small) with sce
     track = Track {
       artist: Artist.all[rng.below(Artist.all.size)],
       album: Album.all[rng.below(Album.all.size)],
-      title: rng.below(2) == 0,
+      title: Title.all[rng.below(Title.all.size)],
       zone: Zone.all[rng.below(Zone.all.size)],
       is_in_second_log: rng.below(2) == 0,
     }

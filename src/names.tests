@@ -28,6 +28,60 @@ test "words and punctuation still count" {
   expect key("!!!") == "!!!"
 }
 
+const spacings: List<Text> = ["", " ", " \t\u{a0}"]
+
+test "& is the word and, with any spacing, in any name" (before: Text, after: Text) {
+  for left in spacings {
+    for right in spacings {
+      expect key("{before}{left}&{right}{after}") == key("{before} And {after}")
+    }
+  }
+}
+
+// As in "...And Justice for All" and "Rock-and-Roll".
+test "and is a word beside any mark, but not beside a letter or a digit" {
+  char = each(chars_from('!', '~') + "…“–éя愛".char_list())
+  is_in_word = char is 'a'..='z' | 'A'..='Z' | '0'..='9' | 'é' | 'я' | '愛'
+  expect (key("a {char}and b") == key("a {char}& b")) == not is_in_word
+  expect (key("a and{char} b") == key("a &{char} b")) == not is_in_word
+}
+
+test "nothing else stands for and" {
+  other = each("+", "'n'", "n", "an", "andand", "and and", "&&", "")
+  expect key("Dan {other} Shay") != key("Dan & Shay")
+}
+
+test "any name is the same with one The before it, after it or both" (middle: Text) {
+  for name in ["a{middle}z", "Them {middle} Blithe", "& {middle} &"] {
+    for opening in ["", "The ", " THE\u{a0} "] {
+      expect key("{opening}{name}") == key(name)
+      for left in spacings {
+        for right in spacings { expect key("{opening}{name}{left},{right}the") == key(name) }
+      }
+    }
+  }
+}
+
+test "any other The is part of the name" (middle: Text) {
+  name = "a{middle}z"
+  others: List<Text> = [
+    "The The {name}",
+    "The{name}",
+    "The, {name}",
+    "{name}, The, The",
+    "{name} The",
+    "{name}, Them",
+  ]
+
+  expect others.filter(other => key(other) == key(name)) == []
+  expect key("{name} the {name}") != key("{name} {name}")
+}
+
+test "The stays if nothing would be left" {
+  expect key(each("The", "The The", "The, The", "The The , The")) == "the"
+  expect key(", The") == ", the"
+}
+
 test "every style of apostrophe is the same" {
   mark = each(
     "`\u{b4}\u{384}\u{1ffd}\u{2bb}\u{2bc}‘’\u{201a}\u{201b}\u{2032}\u{2039}\u{203a}\u{ff07}\u{ff40}".char_list()
