@@ -9,8 +9,8 @@
   many such entries each log has. A word such as "Single" or "N/A" is taken for an album's title.
 - **Does "A feat. B" count toward A?** Not today: the whole cell is one name, since a "&" or a comma
   is as often part of a band's name. This can hide a breach.
-- **Should "&" match "and", or "The Beatles" match "Beatles"?** Not today, which can hide a breach if
-  a station's logs spell a name both ways. So can a name that an earlier export garbled.
+- **Should a name that an earlier export garbled match the right one?** Not today, which can hide a
+  breach.
 - **Should a log that may have been cut short be called clean?** It is today, if it has only a header
   or its last line has no line end but can still be read. An offset of +05:30 that's cut to +05 then
   moves a play by half an hour. Reporting these would also flag silent days and many hand-made logs.
@@ -36,6 +36,8 @@
 6. No row of a log is dropped: it's blank, an entry or a reported problem.
 7. Every breach and problem that's found is printed. Only a clean verdict gives a result line with
    the word "clean", or a check that exits with 0.
+8. Names that differ only in "&" for "and", an opening "The" or a closing ", The" are one name, in
+   breaches and in repeats.
 
 ## Other rules
 - There's one verdict for the whole run, and none for each log. An entry that can't be placed might
@@ -50,6 +52,8 @@
 - Single and double quotes differ, but two apostrophes in a row are a double quote. A space still
   parts two words, so "AC / DC" isn't "AC/DC". A tilde is a dash, since it's typed for the Japanese
   wave dash.
+- "And" is a word wherever no letter or digit touches it, as in "...And Justice for All". An opening
+  "The" needs a space or a "&" after it, so "The-Dream" is untouched.
 - A blank artist is a problem, though the play still counts toward its album. A blank show or title
   is allowed.
 - If a play's entries name different albums, it counts once toward each.

@@ -42,8 +42,10 @@ stand for the T, and the offset can be `-0500` or `-05`). A time with no offset,
 ## How plays count
 - **Windows.** A play counts at the moment it starts. Two plays exactly three hours apart are never
   in the same window.
-- **Names** match regardless of case, accents, extra spaces and the style of quotes and dashes. Words
-  count, so "The Beatles" isn't "Beatles", and "A feat. B" is neither A nor B.
+- **Names** match regardless of case, accents, extra spaces and the style of quotes and dashes. "&"
+  matches the word "and", with or without spaces around it, but "+" and "'n'" don't. One closing
+  ", The" is ignored, and then one opening "The", unless nothing would be left. So "The Beatles",
+  "Beatles" and "Beatles, The" are one name. Other words count, and "A feat. B" is neither A nor B.
 - **Albums** are known by title alone, so that a compilation is one album. Log albums that share a
   title as, say, "Greatest Hits (Queen)". A play with a blank album counts only toward its artist.
 - **Repeats.** Entries with the same moment, artist and title are one play. The same track at
@@ -88,7 +90,7 @@ The proofs rely on those of Stet's libraries, and they stop at these jobs, which
   generated with other text in place of those.
 - **Deciding which names match, and which are blank.** The tests have near pairs in many scripts,
   and try every letter of the main alphabets, all the common Han and Hangul characters, and all that
-  Unicode lists as quotes, dashes and control characters.
+  Unicode lists as quotes, dashes and control characters. "&" and "The" are tried on generated names.
 - **The rest of the report:** laying out a table's rows, the headings, each breach's length of time,
   the order of the tables, the totals and the wording.
 - **Not crashing.** Indexes and sums that aren't proved safe are checked at run time. A failed check

@@ -3,8 +3,8 @@ import text_search
 import unicode
 
 // Two names match if they have the same key. It ignores case, accents, spacing, invisible
-// characters and the style of quotes and dashes, which all vary with who typed the name. Only a
-// blank name's key is empty.
+// characters, the style of quotes and dashes, "&" for "and", and an opening or closing "The", which
+// all vary with who typed the name. Only a blank name's key is empty.
 pub fn key(name: Str) -> Text {
   var visible = ""
   for char in name.chars {
@@ -16,10 +16,37 @@ pub fn key(name: Str) -> Text {
   folded = text_search.fold(unicode.nfkc(unicode.fold_full(plain)))
 
   // Folding leaves nothing of a name such as "˚", which would then pass for a blank one.
-  words = unicode.words(if unicode.trim(folded).is_empty() { visible } else { folded })
+  var spelled = if unicode.trim(folded).is_empty() { visible } else { folded }
+  if spelled.has('&') or spelled.contains("and") { spelled = with_ampersands(spelled) }
+  spaced = unicode.words(spelled).join(" ")
 
   // Quotes are taken apart first, so that a run of them pairs up in only one way.
-  words.join(" ").replace(`"`, "''").replace("''", `"`)
+  without_the(spaced).replace(`"`, "''").replace("''", `"`)
+}
+
+// Writes each "&" and each word "and" as " & ". A mark ends that word too, as in "...and justice".
+fn with_ampersands(name: Str) -> Text {
+  var spelled = "", rest = name
+  while not rest.is_empty() {
+    (word, after_word) = unicode.split_prefix_where(rest, char => is_in_word(char))
+    (gap, after_gap) = unicode.split_prefix_where(after_word, char => not is_in_word(char))
+    spelled.add(if word == "and" { "&" } else { word })
+    spelled.add(gap)
+    rest = after_gap
+  }
+
+  spelled.replace("&", " & ")
+}
+
+fn is_in_word(char: Char) -> Bool { unicode.is_letter(char) or unicode.is_digit(char) }
+
+// Drops one closing ", the" and then one opening "the", unless nothing would be left. The name is
+// in lower case, with single spaces between its words and none around them.
+fn without_the(name: Str) -> Str {
+  (before, after) = name.cut_last(',')
+  has_closing_the = after is some("the" | " the") and not before.is_empty()
+  rest = if has_closing_the { before.trim_end() } else { name }
+  rest.trim_prefix("the ")
 }
 
 // A tab is a control character too, but it parts two words.

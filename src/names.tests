@@ -22,7 +22,7 @@ test "the padding that a file's tag leaves isn't part of a name" {
 }
 
 test "words and punctuation still count" {
-  expect key("The Beatles") != key("Beatles")
+  expect key("Cage the Elephant") != key("Cage Elephant")
   expect key("Queen") != key("Queen & David Bowie")
   expect key("+") != key("÷")
   expect key("!!!") == "!!!"
