@@ -205,3 +205,54 @@ test "The The is a name, and Them, an inner the and + are left alone" with scena
       """,
   }
 }
+
+test "a stand-in date is a problem, and one with no offset keeps its message" with scenarios {
+  log = csv_of([
+    "Drive,Queen,Jazz,Mustapha,2027-01-06T12:00:00-05:00",
+    "Drive,Queen,Jazz,Jealousy,0001-01-01T00:00:00Z",
+    "Drive,Queen,Jazz,Fun It,1969-12-31T19:00:00-05:00",
+    "Drive,Queen,Jazz,Bicycle Race,9999-12-31T23:59:59Z",
+    "Drive,Queen,Jazz,Dead on Time,1970-01-01T00:00:00",
+  ])
+
+  expect run_on([log], artist_limit: 1, album_limit: 1) == CommandResult {
+    exit_code: 3,
+    stdout: """
+      Couldn't be checked:
+        a.csv:3: the start time "0001-01-01T00:00:00Z" isn't in the years 1990 to 2099
+        a.csv:4: the start time "1969-12-31T19:00:00-05:00" isn't in the years 1990 to 2099
+        a.csv:5: the start time "9999-12-31T23:59:59Z" isn't in the years 1990 to 2099
+        a.csv:6: the start time "1970-01-01T00:00:00" has no offset from UTC
+
+      Logs:
+        a.csv: 1 entry checked, 4 problems
+
+      Result: incomplete. No breach was found, but 4 problems may hide one.
+
+      """,
+  }
+}
+
+test "the years run from 1990 to 2099, as written and not in UTC" with scenarios {
+  log = csv_of([
+    "Late,Queen,Jazz,Mustapha,1989-12-31T23:59:59-05:00",
+    "Late,Queen,Jazz,Jealousy,1990-01-01T00:00:00+01:00",
+    "Late,ABBA,Arrival,Tiger,2099-12-31T23:59:59-05:00",
+    "Late,ABBA,Arrival,Fernando,2100-01-01T00:00:00-05:00",
+  ])
+
+  expect run_on([log], artist_limit: 1, album_limit: 1) == CommandResult {
+    exit_code: 3,
+    stdout: """
+      Couldn't be checked:
+        a.csv:2: the start time "1989-12-31T23:59:59-05:00" isn't in the years 1990 to 2099
+        a.csv:5: the start time "2100-01-01T00:00:00-05:00" isn't in the years 1990 to 2099
+
+      Logs:
+        a.csv: 2 entries checked, 2 problems
+
+      Result: incomplete. No breach was found, but 2 problems may hide one.
+
+      """,
+  }
+}
