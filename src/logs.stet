@@ -73,10 +73,19 @@ spec fn cell_under(header: [Text], cells: [Text], name: Str) -> Text? {
   if column_of(header, name) is some(at) { cells.get(at) } else { none }
 }
 
+// The start begins with a year from 1990 to 2099.
+spec fn has_real_year(start: [u8]) -> Bool { start.starts_with("199") or start.starts_with("20") }
+
 // The microseconds since 1970 that a start means by RFC 3339, or none if it can't be pinned down.
 spec fn instant_of(start: [u8]) -> Int? {
+  // No play is placed at a stand-in date. Whatever its offset, it's within a day of the years 1990
+  // to 2099 in UTC.
+  claim if result is some(micros) {
+    631_152_000 - 86_400 <= micros / 1_000_000 <= 4_102_444_800 + 86_400
+  }
+
   if start.ends_with("-00:00") or start.ends_with("-0000") or start.ends_with("-00") { return none }
-  if not time.is_valid_timestamp(start) { return none }
+  if not time.is_valid_timestamp(start) or not has_real_year(start) { return none }
   (seconds, nanos, _) = time.parsed_timestamp(start) else return none
   seconds * 1_000_000 + nanos / 1000
 }
@@ -162,7 +171,7 @@ pub fn parse(name: Str, contents: [u8]) -> Log {
   }
 
   // In a log that could be called clean, no row with a letter or a digit goes unchecked, however
-  // it was split into cells, and no start is hidden in the header.
+  // it was split into cells. No start is a stand-in, or is hidden in the header.
   claim if result.problems.is_empty() {
     every at, line in written {
       not has_writing(line)
@@ -170,6 +179,7 @@ pub fn parse(name: Str, contents: [u8]) -> Log {
         or any entry in result.entries {
           entry.line == at + 1
             and entry.artist.key.size > 0
+            and has_real_year(entry.written_start)
             and instant_of(entry.written_start) == entry.start.micros()
         }
     }

@@ -53,11 +53,23 @@ test "a time that can't be pinned down is a problem, and the next line is still 
     ("2027-01-06T25:00:00-05:00", malformed),
     ("2027-01-06T14:05-05:00", malformed),
     ("14:05:00-05:00", malformed),
+    ("0001-01-01T00:00:00-00:00", "has an unknown offset from UTC"),
+    ("0000-00-00T00:00:00Z", malformed),
+    ("9999-12-31T23:59:59-05:00", malformed),
   )
 
   contents = "{header}Drive,Queen,Jazz,Jealousy,{start}\n{good_row}"
   expect problems_in(contents) == ["2: the start time \"{start}\" {reason}"]
   expect parse("a.csv", contents).entries.map(entry => entry.line) == [3]
+}
+
+test "of all the years that can be written, only 1990 to 2099 are real" {
+  for year in 0..=9999 {
+    start = "{year.zero_pad(4)}-06-15T12:00:00Z"
+    message = "2: the start time \"{start}\" isn't in the years 1990 to 2099"
+    expected: List<Text> = if 1990 <= year <= 2099 { [] } else { [message] }
+    expect problems_in("{header}Drive,Queen,Jazz,Jealousy,{start}") == expected
+  }
 }
 
 test "a damaged line costs only itself" {

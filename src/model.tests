@@ -71,10 +71,16 @@ type Small = Int where 0 <= it <= 3
 // and every place where they're logged.
 type Described = (Text, Int, Int, List<Text>)
 
+// The time on the station's clock, to the second.
+fn Row.local(self) -> Moment {
+  origin + 1s * @start.floor_div(second) + 1m * @track.zone.minutes
+}
+
+fn Row.is_stand_in(self) -> Bool { not (1990 <= time.date(@local()).year <= 2099) }
+
 fn Row.csv(self) -> List<u8> {
-  local = origin + 1s * @start.floor_div(second) + 1m * @track.zone.minutes
   micros = @start.floor_mod(second)
-  clock = time.format(local)[..19] + if micros == 0 { "" } else { ".{micros.zero_pad(6)}" }
+  clock = time.format(@local())[..19] + if micros == 0 { "" } else { ".{micros.zero_pad(6)}" }
   start = match @damage {
     some(:no_offset) => clock
     some(:unknown_offset) => "{clock}-00:00"
@@ -95,11 +101,11 @@ fn Row.csv(self) -> List<u8> {
 }
 
 fn Row.artist(self) -> Int? {
-  if @damage is none { @track.artist.number } else { none }
+  if @damage is none and not @is_stand_in() { @track.artist.number } else { none }
 }
 
 fn Row.album(self) -> Int? {
-  if @damage is none | some(:no_artist) { @track.album.number } else { none }
+  if @damage is none | some(:no_artist) and not @is_stand_in() { @track.album.number } else { none }
 }
 
 // Tries every window for every name, and keeps those that aren't part of a fuller one.
@@ -175,7 +181,8 @@ fn expect_agreement(rows: [Row], artist_limit: Int, album_limit: Int) {
     files[file].push(row.csv())
     place = "{file}.csv:{files[file].size}"
     places.push(place)
-    if row.damage is not none | some(:blank) { problems.push(place) }
+    if row.damage is some(:blank) { continue }
+    if row.damage is not none or row.is_stand_in() { problems.push(place) }
   }
 
   breaches = expected_breaches(rows, places, "Artist", artist_limit)
@@ -204,12 +211,15 @@ test "the report has exactly the model's breaches" (
   expect_agreement(played.map(((track, slot)) => Row { track, start: slot * step }), artist, album)
 }
 
-// Each of these looks like the first day to code that drops part of a date.
+// Each of these looks like the first day to code that drops part of a date. On the last days of
+// 1989 and 2099, a start's zone can decide whether it's a stand-in.
 table Day     | days: Int {
   first       | 0
   next        | 1
   next_month  | 31
   next_year   | 366
+  end_of_1989 | -13_879
+  end_of_2099 | 26_298
   before_1970 | -21_184
   far_future  | 2_900_000
 }
