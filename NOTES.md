@@ -14,9 +14,6 @@
 - **Should a log that may have been cut short be called clean?** It is today, if it has only a header
   or its last line has no line end but can still be read. An offset of +05:30 that's cut to +05 then
   moves a play by half an hour. Reporting these would also flag silent days and many hand-made logs.
-- **Is a start such as 0001-01-01T00:00:00Z or 1970-01-01T00:00:00Z a real time?** Some programs
-  write those for an unknown one. Today it's taken as written, so that play can't complete a breach.
-  The alternative is to report any start before a year that the owner chooses.
 - **Should a letter that only looks accented be kept apart?** Today it's taken for the plain letter,
   even where a language counts it as its own, as with Swedish å, Ukrainian ї and Vietnamese tones.
   Two such names can raise a false alarm, which costs less than a missed breach. Cyrillic й, the
@@ -38,6 +35,7 @@
    the word "clean", or a check that exits with 0.
 8. Names that differ only in "&" for "and", an opening "The" or a closing ", The" are one name, in
    breaches and in repeats.
+9. A run with a start outside the years 1990 to 2099, as written, is never called clean.
 
 ## Other rules
 - There's one verdict for the whole run, and none for each log. An entry that can't be placed might
@@ -45,6 +43,7 @@
 - A line that can't be read is a problem, and the lines after it are still checked. So are the other
   logs, after a file that's missing or empty, or has a bad header.
 - A log with a header and no entries is clean. Blank lines and rows of blank cells are skipped.
+- A start that's malformed, or has no known offset, is reported as that whatever its year.
 - A header with a time such as 14:05:00 in it is a bad header, since the log may have lost its line
   ends.
 - Invisible and control characters in a name are ignored. A name is blank only if nothing in it is

@@ -37,7 +37,8 @@ A log is CSV in UTF-8, with one entry on each line. Its header names the columns
 `album`, `title` and `start`, in any order, and other columns are ignored. A start is a date and a
 time with seconds and an offset, as in `2027-03-13T23:10:00-05:00` (RFC 3339, though a space can
 stand for the T, and the offset can be `-0500` or `-05`). A time with no offset, or with the
-"unknown" offset `-00:00`, is reported and not guessed.
+"unknown" offset `-00:00`, is reported and not guessed. So is one whose year, as written, is before
+1990 or after 2099, since programs write such dates for a time that they don't know.
 
 ## How plays count
 - **Windows.** A play counts at the moment it starts. Two plays exactly three hours apart are never
@@ -63,6 +64,8 @@ Proved, for any files and limits, of every run that comes to an exit code from t
   with a digit or a letter from A to Z is never taken for blank.
 - A row is an entry exactly when it has a cell for each column and a start that can be pinned down.
   It's a problem exactly when it isn't blank, and lacks one of those or an artist.
+- A start whose year, as written, is outside 1990 to 2099 is never pinned down, so a run that has one
+  is never called clean.
 - Each entry has its own row's cells, and the moment that RFC 3339 gives its start. None is made up.
 
 **Counting**
@@ -98,7 +101,7 @@ The proofs rely on those of Stet's libraries, and they stop at these jobs, which
 
 The whole command is also compared with a slow model, for its breaches, problems and exit code. The
 generated logs have bad rows, starts a microsecond either side of a window's edge, dates from 1969
-to thousands of years ahead, and a week of plays at any moment.
+to thousands of years ahead, the ends of 1989 and 2099, and a week of plays at any moment.
 
 All the logs are held in memory. 1,500,000 entries, or over eight years of radio, take about 4
 seconds and 0.8 GB.

@@ -343,5 +343,10 @@ fn parse_start(text: Str) -> Moment {
     fail Flaw { message: "the start time \"{text}\" has an unknown offset from UTC" }
   }
 
+  // They write a date such as 0001-01-01 or 1970-01-01 when they don't know the time at all.
+  if text[..4].to_int() is not some(1990..=2099) {
+    fail Flaw { message: "the start time \"{text}\" isn't in the years 1990 to 2099" }
+  }
+
   start
 }
