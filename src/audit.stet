@@ -32,7 +32,8 @@ fn Rule.key_of(self, entry: Entry) -> Text {
 }
 
 // The harm that the program is for: these entries are different plays of one artist or album in the
-// three hours from `opens`, and there are more of them than the limit.
+// three hours from `opens`, and there are more of them than the limit. A half-filled copy of
+// another of its entries isn't a different play.
 data Excess { key: Text, opens: Moment, entries: List<Frozen<Entry>> }
 
 spec fn Excess.occurs_in(self, logged: [Frozen<Entry>], rule: Rule, limit: Int) -> Bool {
@@ -40,7 +41,12 @@ spec fn Excess.occurs_in(self, logged: [Frozen<Entry>], rule: Rule, limit: Int) 
     and @entries.size > limit
     and @entries.all_distinct(entry => plays.identify(entry))
     and every entry in @entries {
-      logged.has(entry) and rule.key_of(entry) == @key and windows.is_inside(entry.start, @opens)
+      logged.has(entry)
+        and rule.key_of(entry) == @key
+        and windows.is_inside(entry.start, @opens)
+        and not any other in logged {
+          rule.key_of(other) == @key and plays.is_copy_of(entry, other)
+        }
     }
 }
 
@@ -150,4 +156,31 @@ pub fn check(all_logs: [Log], limits: Limits) -> Audit {
   }
 
   Audit { findings, verdict }
+}
+
+// Logging a full entry again, anywhere, with its artist or title blank, leaves every artist and
+// album with the plays that it had. So it neither adds a breach nor hides one.
+pub proof fn copy_changes_no_play(
+  logged: [Frozen<Entry>],
+  relogged: [Frozen<Entry>],
+  full: Frozen<Entry>,
+  half: Frozen<Entry>,
+  rule: Rule,
+  key: Text,
+) {
+  spec before = plays.timeline(logged.filter(entry => rule.key_of(entry) == key))
+  spec after = plays.timeline(relogged.filter(entry => rule.key_of(entry) == key))
+
+  require logged.has(full), plays.is_copy_of(half, full), half.album.key == full.album.key
+  require every entry in logged { relogged.has(entry) }
+  require every entry in relogged { logged.has(entry) or entry == half }
+  require key.size > 0
+
+  claim every play in before {
+    any other in after { other.identity == play.identity }
+  }
+
+  claim every play in after {
+    any other in before { other.identity == play.identity }
+  }
 }

@@ -25,10 +25,11 @@ table Album  | number: Int? | written: Str {
   single     | none         | ""
 }
 
-table Title  | number: Int | written: Str {
-  long_road  | 1           | "The Long and Winding Road"
-  terse_road | 1           | "Long&Winding Road"
-  theme      | 2           | "Theme"
+table Title  | number: Int? | written: Str {
+  long_road  | 1            | "The Long and Winding Road"
+  terse_road | 1            | "Long&Winding Road"
+  theme      | 2            | "Theme"
+  untitled   | none         | ""
 }
 
 table Zone | minutes: Int | written: Str {
@@ -108,6 +109,19 @@ fn Row.album(self) -> Int? {
   if @damage is none | some(:no_artist) and not @is_stand_in() { @track.album.number } else { none }
 }
 
+fn Row.title(self) -> Int? { @track.title.number }
+
+fn Row.is_full(self) -> Bool { @artist() is not none and @title() is not none }
+
+// The row isn't full, and whatever it does have matches a full one at the same moment.
+fn Row.repeats(self, other: Row) -> Bool {
+  not @is_full()
+    and other.is_full()
+    and @start == other.start
+    and (@artist() is none or @artist() == other.artist())
+    and (@title() is none or @title() == other.title())
+}
+
 // Tries every window for every name, and keeps those that aren't part of a fuller one.
 fn expected_breaches(rows: [Row], places: [Text], rule: Str, limit: Int) -> List<Described> {
   var breaches = List<Described>()
@@ -124,8 +138,9 @@ fn expected_breaches(rows: [Row], places: [Text], rule: Str, limit: Int) -> List
     for (edge, _) in named {
       for opens in [edge.start - window, edge.start - window + 1, edge.start, edge.start + 1] {
         inside = named.filter(((row, _)) => opens <= row.start < opens + window)
+        counted = inside.filter(((row, _)) => not inside.any(((other, _)) => row.repeats(other)))
         played =
-          Set.of(inside.map(((row, _)) => (row.start, row.artist() else 0, row.track.title.number)))
+          Set.of(counted.map(((row, _)) => (row.start, row.artist() else 0, row.title() else 0)))
         if played.size <= limit { continue }
         starts = inside.map(((row, _)) => row.start).sorted()
         seconds = (starts[starts.size - 1] - starts[0]) / second
@@ -211,6 +226,18 @@ test "the report has exactly the model's breaches" (
   expect_agreement(played.map(((track, slot)) => Row { track, start: slot * step }), artist, album)
 }
 
+test "and when many entries share a moment, and some are half filled" (
+  played: List<(Track, Bool, Bool)>,
+  artist: Small,
+  album: Small,
+) with scenarios {
+  rows = played.map(((track, is_later, has_artist)) => {
+    Row { track, start: Int(is_later) * step, damage: if has_artist { none } else { :no_artist } }
+  })
+
+  expect_agreement(rows, artist, album)
+}
+
 // Each of these looks like the first day to code that drops part of a date. On the last days of
 // 1989 and 2099, a start's zone can decide whether it's a stand-in.
 table Day     | days: Int {
@@ -264,6 +291,13 @@ test "and over a week of logs" (seed: u32, artist: Small, album: Small) with sce
     again = Track { ..track, zone: :india, is_in_second_log: not track.is_in_second_log }
     if [0, 1, window - 1, window, window + 1].get(rng.below(10)) is some(gap) {
       rows.push(Row { track: again, start: row.start + gap })
+    }
+
+    // Some are also logged with no title, or with no artist.
+    match rng.below(10) {
+      0 => rows.push(Row { track: Track { ..again, title: :untitled }, start: row.start })
+      1 => rows.push(Row { track: again, start: row.start, damage: :no_artist })
+      else => {}
     }
   }
 

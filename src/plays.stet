@@ -13,15 +13,39 @@ pub fn identify(entry: Entry) -> Identity {
   Identity { start: entry.start, artist: entry.artist.key, title: entry.title.key }
 }
 
+pub fn is_full(entry: Entry) -> Bool {
+  claim result == (entry.artist.key.size > 0 and entry.title.key.size > 0)
+
+  not entry.artist.key.is_empty() and not entry.title.key.is_empty()
+}
+
+// The entry is the full one with its artist, its title or both left blank.
+pub spec fn is_copy_of(entry: Entry, full: Entry) -> Bool {
+  is_full(full)
+    and not is_full(entry)
+    and entry.start == full.start
+    and (entry.artist.key.size == 0 or entry.artist.key == full.artist.key)
+    and (entry.title.key.size == 0 or entry.title.key == full.title.key)
+}
+
+// A half-filled copy goes with the first full entry that fits. Any other entry stands for itself.
+spec fn play_of(entry: Frozen<Entry>, entries: [Frozen<Entry>]) -> Identity {
+  if entries.find_where(other => is_copy_of(entry, other)) is some(at) {
+    identify(entries[at])
+  } else {
+    identify(entry)
+  }
+}
+
 // No play counts twice, is lost or is made up, and each has all of its own entries and no others.
 pub spec fn are_plays_of(plays: [Play], entries: [Frozen<Entry>]) -> Bool {
   plays.all_distinct(play => play.identity)
     and (every entry in entries {
-      any play in plays { play.identity == identify(entry) }
+      any play in plays { play.identity == play_of(entry, entries) }
     })
     and every play in plays {
       play.entries.size > 0
-        and play.entries == entries.filter(entry => identify(entry) == play.identity)
+        and play.entries == entries.filter(entry => play_of(entry, entries) == play.identity)
     }
 }
 

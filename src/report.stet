@@ -208,7 +208,7 @@ fn describe_span(span: Duration) -> Text {
 }
 
 spec fn shows(row: [Text], number: Int, play: Play) -> Bool {
-  play.entries.first() is some(entry)
+  play.entries.get(play.entries.find_where(each => plays.is_full(each)) else 0) is some(entry)
     and row is [label, start, artist, title, album, show, places]
     and label == signed_decimal(number)
     and start == entry.written_start
