@@ -20,8 +20,6 @@
   voicing marks of kana, and Indic and Thai vowel signs and tones all count.
 - **May two logs disagree on a play's start by a few seconds?** They count as two plays today. Any
   tolerance could also merge two real plays, and hide a breach.
-- **Is an entry with a blank artist or title a repeat of a full one at the same moment?** They count
-  as two plays today, which can raise a false alarm.
 
 ## Rules that must always hold
 1. No breach is missed. Three hours of real time can begin at any moment, and cross shows, log
@@ -36,6 +34,7 @@
 8. Names that differ only in "&" for "and", an opening "The" or a closing ", The" are one name, in
    breaches and in repeats.
 9. A run with a start outside the years 1990 to 2099, as written, is never called clean.
+10. Logging a full entry again with its artist or title blank never adds a breach or hides one.
 
 ## Other rules
 - There's one verdict for the whole run, and none for each log. An entry that can't be placed might
@@ -55,10 +54,14 @@
   "The" needs a space or a "&" after it, so "The-Dream" is untouched.
 - A blank artist is a problem, though the play still counts toward its album. A blank show or title
   is allowed.
-- If a play's entries name different albums, it counts once toward each.
+- If a play's entries name different albums, it counts once toward each. That goes for an album that
+  only a half-filled copy names, too.
+- Half-filled entries that fit no full one are one play only if they have the same moment, artist
+  and title, blanks included.
 - A repeat within one log counts once too.
 - A limit of 0 allows no plays. It doesn't turn the rule off.
 - Times are compared to the microsecond.
-- The tables of breaches are in the order of their first plays. A repeated play is shown as its
-  first entry has it, with every place where it's logged. An album's table leaves out the entries
-  that don't name that album.
+- The tables of breaches are in the order of their first plays. Plays at one moment are in the order
+  of their first entries. A repeated play is shown as its first full entry has it, or else its
+  first, with every place where it's logged. An album's table leaves out the entries that don't name
+  that album.

@@ -51,6 +51,10 @@ stand for the T, and the offset can be `-0500` or `-05`). A time with no offset,
   title as, say, "Greatest Hits (Queen)". A play with a blank album counts only toward its artist.
 - **Repeats.** Entries with the same moment, artist and title are one play. The same track at
   another moment is another play.
+- **Half-filled copies.** An entry is full if it has an artist and a title. Among the entries of one
+  artist or album, one that isn't full is a repeat of the first full one at the same moment that
+  matches whatever it does have. The play is shown as its first full entry has it. A blank artist is
+  still a problem.
 - **Breaches.** A breach is all the plays of an artist or album in a window that's over the limit,
   unless they're all part of a fuller window. Breaches that share plays are listed above one table.
 
@@ -64,21 +68,24 @@ Proved, for any files and limits, of every run that comes to an exit code from t
   with a digit or a letter from A to Z is never taken for blank.
 - A row is an entry exactly when it has a cell for each column and a start that can be pinned down.
   It's a problem exactly when it isn't blank, and lacks one of those or an artist.
-- A start whose year, as written, is outside 1990 to 2099 is never pinned down, so a run that has one
-  is never called clean.
+- A start whose year, as written, is outside 1990 to 2099 is never pinned down, so a run that has
+  one is never called clean.
 - Each entry has its own row's cells, and the moment that RFC 3339 gives its start. None is made up.
 
 **Counting**
 - No breach is missed, wherever its window begins and whichever logs its plays are in.
 - Every breach has more different plays than the limit, and has exactly the plays of that artist or
   album in one window. None repeats another, or is part of one.
-- A repeated play counts once, and no play is lost or made up.
+- A repeated play counts once, and no play is lost or made up. A half-filled copy goes with the
+  first full entry that fits, and never makes two full entries one play.
+- Logging a full entry again with its artist or title blank leaves every artist and album with the
+  same plays.
 - The verdict is clean exactly when there's no breach and no log has a problem.
 
 **Reporting**
 - Each breach has a line with its number of plays and their rows in the table, and the table is
-  given a row for each of those plays, with every place where it's logged under that artist or
-  album.
+  given a row for each of those plays. That has the play's first full entry, or else its first, and
+  every place where it's logged under that artist or album.
 - Each problem has a line with its log, its line number and its message.
 - The last line begins with `Result:`, and has the word "clean" exactly when the verdict is clean.
   No log can make another line begin that way. A name such as Clean Bandit can still put the word
@@ -93,15 +100,17 @@ The proofs rely on those of Stet's libraries, and they stop at these jobs, which
   generated with other text in place of those.
 - **Deciding which names match, and which are blank.** The tests have near pairs in many scripts,
   and try every letter of the main alphabets, all the common Han and Hangul characters, and all that
-  Unicode lists as quotes, dashes and control characters. "&" and "The" are tried on generated names.
-- **The rest of the report:** laying out a table's rows, the headings, each breach's length of time,
-  the order of the tables, the totals and the wording.
+  Unicode lists as quotes, dashes and control characters. "&" and "The" are tried on generated
+  names.
+- **The rest of the report:** laying out a table's rows, the headings, when to say that the artists
+  differ, each breach's length of time, the order of the tables, the totals and the wording.
 - **Not crashing.** Indexes and sums that aren't proved safe are checked at run time. A failed check
   ends the run with 101 and no verdict.
 
 The whole command is also compared with a slow model, for its breaches, problems and exit code. The
-generated logs have bad rows, starts a microsecond either side of a window's edge, dates from 1969
-to thousands of years ahead, the ends of 1989 and 2099, and a week of plays at any moment.
+generated logs have bad rows, half-filled entries, starts a microsecond either side of a window's
+edge, dates from 1969 to thousands of years ahead, the ends of 1989 and 2099, and a week of plays at
+any moment.
 
 All the logs are held in memory. 1,500,000 entries, or over eight years of radio, take about 4
 seconds and 0.8 GB.

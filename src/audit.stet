@@ -79,6 +79,7 @@ spec fn Finding.is_justified(self, logged: [Frozen<Entry>], rule: Rule, limit: I
 
 // `group` is all the entries that count toward `key`.
 fn check_name(key: Str, group: [Frozen<Entry>], rule: Rule, limit: Limit) -> Finding {
+  proved require every entry in group { rule.key_of(entry) == key }
   claim result.key == key and result.rule == rule and result.limit == limit
   claim result.is_true_to(group)
   claim every excess: Excess {
@@ -168,19 +169,26 @@ pub proof fn copy_changes_no_play(
   rule: Rule,
   key: Text,
 ) {
-  spec before = plays.timeline(logged.filter(entry => rule.key_of(entry) == key))
-  spec after = plays.timeline(relogged.filter(entry => rule.key_of(entry) == key))
+  spec before = logged.filter(entry => rule.key_of(entry) == key)
+  spec after = relogged.filter(entry => rule.key_of(entry) == key)
 
   require logged.has(full), plays.is_copy_of(half, full), half.album.key == full.album.key
   require every entry in logged { relogged.has(entry) }
   require every entry in relogged { logged.has(entry) or entry == half }
   require key.size > 0
 
-  claim every play in before {
-    any other in after { other.identity == play.identity }
+  claim every play in plays.timeline(before) {
+    any other in plays.timeline(after) { other.identity == play.identity }
   }
 
-  claim every play in after {
-    any other in before { other.identity == play.identity }
+  claim every play in plays.timeline(after) {
+    any other in plays.timeline(before) { other.identity == play.identity }
   }
+
+  // Wherever the copy counts, so does its full entry.
+  prove if after.has(half) { before.has(full) and after.has(full) }
+  prove every entry in before { after.has(entry) }
+  prove every entry in after { before.has(entry) or entry == half }
+  plays.plays_follow_originals(before, after)
+  plays.plays_follow_originals(after, before)
 }

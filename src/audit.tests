@@ -49,6 +49,12 @@ test "a play counts toward an album that only one of its entries names" {
   expect breaches_in([bare, full]) == ["album: a b"]
 }
 
+test "a half-filled entry counts toward an album that its full one doesn't name" {
+  full = log_of(["D,Queen,,a,2027-01-06T14:00:00Z", "D,Queen,Jazz,b,2027-01-06T14:05:00Z"])
+  half = log_of(["D,Queen,Jazz,,2027-01-06T14:00:00Z"])
+  expect breaches_in([full, half]) == ["album:  b"]
+}
+
 test "an artist and an album with one name are counted apart" {
   log = log_of(["D,Queen,Queen,a,2027-01-06T14:00:00Z", "D,Queen,Jazz,b,2027-01-06T14:05:00Z"])
   expect check([log], limits).verdict == :clean

@@ -30,3 +30,26 @@ test "plays are ordered by real time, and not by the clock on the wall" {
     "Night,Queen,Jazz,Mustapha,2026-11-01T01:50:00-04:00",
   ]) == [[3], [2]]
 }
+
+test "a half-filled copy goes with the first full entry that fits, and joins no two of them" {
+  expect lines_by_play([
+    "Drive,,Hits,Tiger,2027-01-06T14:05:00Z",
+    "Drive,Queen,Hits,Mustapha,2027-01-06T14:05:00Z",
+    "Drive,ABBA,Hits,Fernando,2027-01-06T14:05:00Z",
+    "Drive,ABBA,Hits,Tiger,2027-01-06T14:05:00Z",
+    "Drive,Queen,Hits,Tiger,2027-01-06T14:05:00Z",
+    "Drive,The Abba,Hits,,2027-01-06T14:05:00Z",
+    "Drive,,Hits,,2027-01-06T14:05:00Z",
+  ]) == [[2, 5], [3, 8], [4, 7], [6]]
+}
+
+test "half-filled entries that fit no full one are repeats only of their like" {
+  expect lines_by_play([
+    "Drive,Queen,Hits,Mustapha,2027-01-06T14:05:00Z",
+    "Drive,ABBA,Hits,,2027-01-06T14:05:00Z",
+    "Drive,,Hits,Tiger,2027-01-06T14:05:00Z",
+    "Drive,ABBA,Hits,,2027-01-06T14:05:00Z",
+    "Drive,Queen,Hits,,2027-01-06T14:05:01Z",
+    "Drive,,Hits,,2027-01-06T14:05:01Z",
+  ]) == [[2], [3, 5], [4], [6], [7]]
+}

@@ -168,7 +168,7 @@ fn Episode.describe(self) -> List<Text> {
 
   from = @breaches[0].from
   listed = @finding.plays[from..@breaches[@breaches.size - 1].to]
-  entry = listed[0].entries[0]
+  entry = listed[0].shown_entry()
   subject = match @finding.rule {
     :artist => "Artist \"{printable(entry.artist.written)}\""
     :album => "Album \"{printable(entry.album.written)}\""
@@ -220,14 +220,15 @@ spec fn shows(row: [Text], number: Int, play: Play) -> Bool {
       == play.entries.map(each => each.log_name.bytes + ":" + signed_decimal(each.line)).join(", ")
 }
 
-// A repeated play is shown as its first entry has it, with every place where it's logged.
+// A repeated play is shown as its first full entry has it, or else its first, with every place
+// where it's logged.
 fn rows_of(listed: [Play]) -> List<List<Text>> {
   claim result.size == listed.size + 1
   claim every at, play in listed { shows(result[at + 1], at + 1, play) }
 
   var rows: List<List<Text>> = [["#", "Start", "Artist", "Title", "Album", "Show", "Logged at"]]
   for at, play in listed {
-    entry = play.entries[0]
+    entry = play.shown_entry()
     rows.push([
       "{at + 1}",
       entry.written_start,

@@ -33,3 +33,12 @@ code=0
 [ "$code" = 1 ]
 grep -q '^Result: 178,402 breaches' out
 [ "$(grep -c 'marathon.csv:[0-9]' out)" = 200000 ]
+
+# All at one moment, each of 100,000 plays is logged with no artist, and then in full. Finding the
+# full entry mustn't take a search of them all.
+make_log 100000 0 1 > full.csv
+sed 's/,Artist 0,/,,/' full.csv > half.csv
+code=0
+"$PROGRAM" --artist-limit 100000 --album-limit 100000 half.csv full.csv > out || code=$?
+[ "$code" = 3 ]
+grep -q '^Result: incomplete. No breach was found, but 100,000 problems' out
