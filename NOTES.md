@@ -1,25 +1,8 @@
 # Notes
 
 ## Open questions
-- **Is an album known by its title alone?** A log has no album artist, so a compilation can't be
-  told from two albums that share a title, such as "Greatest Hits". The title alone is used, since
-  a false alarm costs less than a missed breach. The report points out where this may have happened.
-- **Does a blank album mean "no album" or "not known"?** It's taken as no album, as for a single or
-  a live session, so an album that was left out by mistake can hide a breach. The report says how
-  many such entries each log has. A word such as "Single" or "N/A" is taken for an album's title.
-- **Does "A feat. B" count toward A?** Not today: the whole cell is one name, since a "&" or a comma
-  is as often part of a band's name. This can hide a breach.
-- **Should a name that an earlier export garbled match the right one?** Not today, which can hide a
-  breach.
-- **Should a log that may have been cut short be called clean?** It is today, if it has only a header
-  or its last line has no line end but can still be read. An offset of +05:30 that's cut to +05 then
-  moves a play by half an hour. Reporting these would also flag silent days and many hand-made logs.
-- **Should a letter that only looks accented be kept apart?** Today it's taken for the plain letter,
-  even where a language counts it as its own, as with Swedish å, Ukrainian ї and Vietnamese tones.
-  Two such names can raise a false alarm, which costs less than a missed breach. Cyrillic й, the
-  voicing marks of kana, and Indic and Thai vowel signs and tones all count.
-- **May two logs disagree on a play's start by a few seconds?** They count as two plays today. Any
-  tolerance could also merge two real plays, and hide a breach.
+None. The owner has settled how albums, featured and garbled names, letters that look accented, near
+starts and logs that were cut short are taken. README.md gives the answers, under "Known limits".
 
 ## Rules that must always hold
 1. No breach is missed. Three hours of real time can begin at any moment, and cross shows, log
@@ -41,12 +24,14 @@
   complete a breach in any of them.
 - A line that can't be read is a problem, and the lines after it are still checked. So are the other
   logs, after a file that's missing or empty, or has a bad header.
-- A log with a header and no entries is clean. Blank lines and rows of blank cells are skipped.
+- Blank lines and rows of blank cells are skipped.
 - A start that's malformed, or has no known offset, is reported as that whatever its year.
 - A header with a time such as 14:05:00 in it is a bad header, since the log may have lost its line
   ends.
 - Invisible and control characters in a name are ignored. A name is blank only if nothing in it is
   visible.
+- Ukrainian ї and Vietnamese tones are taken for accents. Cyrillic й, the voicing marks of kana, and
+  Indic and Thai vowel signs and tones all count.
 - Single and double quotes differ, but two apostrophes in a row are a double quote. A space still
   parts two words, so "AC / DC" isn't "AC/DC". A tilde is a dash, since it's typed for the Japanese
   wave dash.
@@ -58,6 +43,8 @@
   only a half-filled copy names, too.
 - Half-filled entries that fit no full one are one play only if they have the same moment, artist
   and title, blanks included.
+- The report says how many of each log's entries have no album, and points out an album whose
+  artists differ.
 - A repeat within one log counts once too.
 - A limit of 0 allows no plays. It doesn't turn the rule off.
 - Times are compared to the microsecond.

@@ -46,9 +46,7 @@ stand for the T, and the offset can be `-0500` or `-05`). A time with no offset,
 - **Names** match regardless of case, accents, extra spaces and the style of quotes and dashes. "&"
   matches the word "and", with or without spaces around it, but "+" and "'n'" don't. One closing
   ", The" is ignored, and then one opening "The", unless nothing would be left. So "The Beatles",
-  "Beatles" and "Beatles, The" are one name. Other words count, and "A feat. B" is neither A nor B.
-- **Albums** are known by title alone, so that a compilation is one album. Log albums that share a
-  title as, say, "Greatest Hits (Queen)". A play with a blank album counts only toward its artist.
+  "Beatles" and "Beatles, The" are one name. Other words count.
 - **Repeats.** Entries with the same moment, artist and title are one play. The same track at
   another moment is another play.
 - **Half-filled copies.** An entry is full if it has an artist and a title. Among the entries of one
@@ -57,6 +55,18 @@ stand for the T, and the offset can be `-0500` or `-05`). A time with no offset,
   still a problem.
 - **Breaches.** A breach is all the plays of an artist or album in a window that's over the limit,
   unless they're all part of a fuller window. Breaches that share plays are listed above one table.
+
+## Known limits
+These are by design, though each can hide a breach or raise a false alarm.
+- An album is known by its title alone, so that a compilation is one album. Log albums that share a
+  title as, say, "Greatest Hits (Queen)". A blank album is no album, so that play counts only toward
+  its artist. "Single" is a title like any other.
+- "A feat. B" is one name, and is neither A nor B. A name that an export garbled is another name.
+- Letters that only look accented, such as Swedish å, match the plain letter.
+- Starts that differ, even by a second, are two plays.
+- A log that was cut short but can still be read is taken as written, even a header alone.
+- Two acts whose names differ only by "The" count as one.
+- A stand-in date from 1990 to 2099, such as 2000-01-01T00:00:00Z, is taken as real.
 
 ## What's proved, and what's tested
 Proved, for any files and limits, of every run that comes to an exit code from the table above:

@@ -173,7 +173,7 @@ test "differences in typing don't make another name, in any script" {
   expect key(one) == key(other)
 }
 
-// NOTES.md asks the owner about these.
+// README.md gives this as a known limit.
 test "a letter that looks like another with an accent is taken for it" {
   (one, other) = each(("Må", "Ma"), ("Mà", "Má"), ("Її", "Іі"), ("Ґрати", "Грати"), ("آمل", "أمل"))
   expect key(one) == key(other)
