@@ -187,8 +187,6 @@ pub proof fn copy_changes_no_play(
 
   // Wherever the copy counts, so does its full entry.
   prove if after.has(half) { before.has(full) and after.has(full) }
-  prove every entry in before { after.has(entry) }
-  prove every entry in after { before.has(entry) or entry == half }
   plays.plays_follow_originals(before, after)
   plays.plays_follow_originals(after, before)
 }

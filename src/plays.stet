@@ -122,8 +122,6 @@ pub fn timeline(entries: [Frozen<Entry>]) -> List<Play> {
   found = group_plays(entries, originals)
   prove every play in found {
     play.entries == entries.filter(entry => play_of(entry, entries) == play.identity)
-  } by {
-    same_group(entries, originals, play.identity)
   }
 
   found.sorted_by(play => play.identity.start)
