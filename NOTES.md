@@ -1,8 +1,9 @@
 # Notes
 
 ## Open questions
-None. The owner has settled how albums, featured and garbled names, letters that look accented, near
-starts and logs that were cut short are taken. README.md gives the answers, under "Known limits".
+- Should a side that begins or ends with a joining mark be a name? For now it is, so "Little Feat &
+  Friends" is "Little" and "& Friends", and "Drake, feat. Rihanna" is "Drake," and Rihanna. That can
+  hide a breach, until the credit is given rows in the names list.
 
 ## Rules that must always hold
 1. No breach is missed. Three hours of real time can begin at any moment, and cross shows, log
@@ -18,6 +19,9 @@ starts and logs that were cut short are taken. README.md gives the answers, unde
    breaches and in repeats.
 9. A run with a start outside the years 1990 to 2099, as written, is never called clean.
 10. Logging a full entry again with its artist or title blank never adds a breach or hides one.
+11. A play counts exactly once toward each artist and album that it leads to, and toward no other.
+12. A names list that can't be wholly understood never gives a verdict.
+13. With any names list, no breach is missed, and each one that's reported is real.
 
 ## Other rules
 - There's one verdict for the whole run, and none for each log. An entry that can't be placed might
@@ -37,18 +41,28 @@ starts and logs that were cut short are taken. README.md gives the answers, unde
   wave dash.
 - "And" is a word wherever no letter or digit touches it, as in "...And Justice for All". An opening
   "The" needs a space or a "&" after it, so "The-Dream" is untouched.
-- A blank artist is a problem, though the play still counts toward its album. A blank show or title
-  is allowed.
+- "Feat", "ft" and "featuring" are words in the same way, and match as names do, so "Drake
+  feat.Rihanna" splits. A full stop right after any of the three goes with it.
+- By rule 8, an opening "The" or a closing ", The" isn't a side of a credit. So "The Ft. Worth
+  Symphony" and "Little Feat, The" stay whole.
+- When a credit splits, every bracket that's open at that word is dropped, and so is the one that
+  closes it, if any. So "A (feat. B feat. C)" is A, B and C, and "A (feat. B) & C" is A and "B & C".
+- A names list has no good header if that has six or more columns and one ends in a kind, such as
+  "album", since the list may have lost its line ends.
+- A refusal gives the list's first bad row, or else the first row of one circle.
+- A row may be repeated. A "shared" row does nothing for a title that other rows turn into another.
+- A blank artist is a problem, though the play still counts toward its album, unless that title is
+  shared. A blank show or title is allowed.
 - If a play's entries name different albums, it counts once toward each. That goes for an album that
   only a half-filled copy names, too.
-- Half-filled entries that fit no full one are one play only if they have the same moment, artist
-  and title, blanks included.
+- Half-filled entries that fit no full one are one play only if they have the same moment, title
+  and artist (for an album, lead), blanks included.
 - The report says how many of each log's entries have no album, and points out an album whose
-  artists differ.
+  leads differ.
 - A repeat within one log counts once too.
 - A limit of 0 allows no plays. It doesn't turn the rule off.
 - Times are compared to the microsecond.
 - The tables of breaches are in the order of their first plays. Plays at one moment are in the order
   of their first entries. A repeated play is shown as its first full entry has it, or else its
-  first, with every place where it's logged. An album's table leaves out the entries that don't name
-  that album.
+  first, with every place where it's logged. A table leaves out the entries that don't count toward
+  its artist or album.
