@@ -2,7 +2,7 @@
 import csv
 import time
 import unicode
-import ./names
+import ./names { Name }
 
 pub data Entry {
   log_name: Text,
@@ -14,8 +14,6 @@ pub data Entry {
   start: Moment,
   written_start: Text,
 }
-
-pub data Name { written: Text, key: Text }
 
 // Something that couldn't be checked. It has no line if it's about the whole log.
 pub data Problem { line: Int?, message: Text }
@@ -102,8 +100,6 @@ spec fn is_flawless(header: [Text], cells: [Text]) -> Bool {
     and cell_under(header, cells, "artist") is some(artist)
     and names.key(artist).size > 0
 }
-
-spec fn Name.is_from(self, cell: Text?) -> Bool { cell == @written and @key == names.key(@written) }
 
 spec fn Entry.records(self, header: [Text], cells: [Text]) -> Bool {
   cell_under(header, cells, "show") == @show
@@ -318,8 +314,6 @@ fn read_entry(log_name: Str, line: Int, cells: [Text], columns: Columns) -> Entr
     written_start: cells[columns.start],
   }
 }
-
-pub fn Name.new(written: Str) -> Name { Name { written, key: names.key(written) } }
 
 // Never guesses: without its offset, a local time can mean two moments when the clocks go back.
 fn parse_start(text: Str) -> Moment {

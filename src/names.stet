@@ -2,6 +2,12 @@
 import text_search
 import unicode
 
+pub data Name { written: Text, key: Text }
+
+pub spec fn Name.is_from(self, cell: Text?) -> Bool { cell == @written and @key == key(@written) }
+
+pub fn Name.new(written: Str) -> Name { Name { written, key: key(written) } }
+
 // Two names match if they have the same key. It ignores case, accents, spacing, invisible
 // characters, the style of quotes and dashes, "&" for "and", and an opening or closing "The", which
 // all vary with who typed the name. Only a blank name's key is empty.
