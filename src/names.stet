@@ -30,6 +30,21 @@ pub fn key(name: Str) -> Text {
   without_the(spaced).replace(`"`, "''").replace("''", `"`)
 }
 
+// One spelling for all the names that have this key. It's the key itself, unless that would lose
+// another "the".
+pub fn plain_spelling(name_key: Str) -> Text {
+  spellings: List<Text> = [name_key, "the {name_key}", "{name_key}, the", "the {name_key}, the"]
+  spellings.first_where(spelling => key(spelling) == name_key) else name_key
+}
+
+// What a character becomes in the middle of a key. It's empty for one that's ignored.
+pub fn reading(char: Char) -> Text {
+  if char is ' '..='_' | 'a'..='}' { return "{char.lower_ascii()}" }
+
+  padded = key("0{char}0")
+  padded[1..padded.size - 1]
+}
+
 // Writes each "&" and each word "and" as " & ". A mark ends that word too, as in "...and justice".
 fn with_ampersands(name: Str) -> Text {
   var spelled = "", rest = name
@@ -44,7 +59,7 @@ fn with_ampersands(name: Str) -> Text {
   spelled.replace("&", " & ")
 }
 
-fn is_in_word(char: Char) -> Bool { unicode.is_letter(char) or unicode.is_digit(char) }
+pub fn is_in_word(char: Char) -> Bool { unicode.is_letter(char) or unicode.is_digit(char) }
 
 // Drops one closing ", the" and then one opening "the", unless nothing would be left. The name is
 // in lower case, with single spaces between its words and none around them.

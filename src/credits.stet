@@ -1,0 +1,84 @@
+// Parts a credit such as "Drake (feat. Rihanna)" from its guest.
+import unicode
+import ./names { Name }
+
+// Splits at the last "feat", "ft" or "featuring" that has a name on both sides.
+// - The key decides, so that credits that match always have sides that match. The sides are spelled
+//   as logged, unless that would make other names of them.
+pub fn split(credit: Name) -> (Name, Name)? {
+  if not credit.key.contains("feat") and not credit.key.contains("ft") { return none }
+
+  (host, guest) = try split_spelling(names.plain_spelling(credit.key))
+  if split_spelling(credit.written) is some(logged)
+      and logged.0.key == host.key
+      and logged.1.key == guest.key {
+    return logged
+  }
+
+  (host, guest)
+}
+
+fn split_spelling(credit: Str) -> (Name, Name)? {
+  var rest = credit
+  while not rest.is_empty() {
+    (through_word, _) = unicode.split_suffix_where(rest, char => not is_in_word(char))
+    (before, word) = unicode.split_suffix_where(through_word, char => is_in_word(char))
+    rest = before
+    if names.key(word) is not "feat" | "ft" | "featuring" { continue }
+
+    (host, guest) = without_brackets(before, without_full_stop(credit[through_word.size..]))
+    if are_names(host, guest) { return (Name(unicode.trim(host)), Name(unicode.trim(guest))) }
+  }
+
+  none
+}
+
+// An accent or an invisible character reads as nothing, so it doesn't end a word.
+fn is_in_word(char: Char) -> Bool {
+  names.reading(char).chars.all(each => names.is_in_word(each))
+}
+
+fn without_full_stop(text: Str) -> Str {
+  if text.chars.first() is some(first) and names.reading(first) == "." {
+    text[first.utf8_size()..]
+  } else {
+    text
+  }
+}
+
+// Drops each bracket that `before` leaves open, and the one in `after` that closes it.
+fn without_brackets(before: Str, after: Str) -> (Text, Text) {
+  var host = before.char_list(), opened = List<Size>()
+  for at, char in host {
+    match names.reading(char) {
+      "(" | "[" => opened.push(at)
+      ")" | "]" => _ = opened.pop()
+      else => {}
+    }
+  }
+
+  for at in reverse opened { _ = host.remove(at) }
+
+  var guest = "", unclosed = opened.size, depth = 0
+  for char in after.chars {
+    match names.reading(char) {
+      "(" | "[" => depth += 1
+      ")" | "]" if depth > 0 => depth -= 1
+      ")" | "]" if unclosed > 0 => {
+        unclosed -= 1
+        continue
+      }
+      else => {}
+    }
+
+    guest.push_char(char)
+  }
+
+  (host.map(char => "{char}").join(""), guest)
+}
+
+// A side isn't a name if matching would ignore it, like those of "The Ft. Worth Symphony" and
+// "Little Feat, The". That shows when it's put beside a name, here "x".
+fn are_names(host: Str, guest: Str) -> Bool {
+  names.key("{host} x") != "x" and names.key("x {guest}") != "x"
+}

@@ -1,0 +1,105 @@
+fn sides_of(credit: Str) -> List<Text> {
+  if split(Name(credit)) is some((host, guest)) { [host.written, guest.written] } else { [credit] }
+}
+
+test "a credit splits at each of the words, in any case, and in brackets or not" {
+  word = each("feat", "feat.", "Ft", "FT.", "Featuring")
+  (opening, closing) = each(("", ""), ("(", ")"), ("[ ", " ]"))
+  expect sides_of("Drake {opening}{word} Rihanna{closing}") == ["Drake", "Rihanna"]
+}
+
+test "it splits at the last word that has a name on both sides" {
+  (credit, host, guest) = each(
+    ("Little Feat (ft. Bonnie Raitt)", "Little Feat", "Bonnie Raitt"),
+    ("Bonnie Raitt (feat. Little Feat)", "Bonnie Raitt", "Little Feat"),
+    ("A featuring B feat. Little Feat", "A featuring B", "Little Feat"),
+    ("Ft. Worth Symphony ft. B", "Ft. Worth Symphony", "B"),
+    ("Drake(feat.Rihanna)", "Drake", "Rihanna"),
+    ("!!! feat. ?", "!!!", "?"),
+    ("The The feat. The The", "The The", "The The"),
+  )
+
+  expect sides_of(credit) == [host, guest]
+}
+
+test "anything else stays whole" {
+  credit = each(
+    "",
+    "Little Feat",
+    "Drake feat.",
+    "Drake (feat. )",
+    "Drake feat. \u{200b}",
+    "Lowell George (Little Feat)",
+    "Ft. Worth Symphony",
+    "(feat. Rihanna)",
+    "The Ft. Worth Symphony",
+    "Little Feat, The",
+    "Taylor Swift Band",
+    "A Feather Boa",
+    "A 50ft Wave",
+    "Drake & 21 Savage",
+    "Crosby, Stills and Nash",
+  )
+
+  expect split(Name(credit)) is none
+}
+
+test "only the brackets around the word are dropped" {
+  (credit, host, guest) = each(
+    ("A (UK) feat. B [US]", "A (UK)", "B [US]"),
+    ("A (feat. B (UK))", "A", "B (UK)"),
+    ("A (feat. B) [feat. C]", "A (feat. B)", "C"),
+    ("A (feat. B feat. C)", "A feat. B", "C"),
+    ("A (feat. B) & C", "A", "B & C"),
+    ("A (feat. B", "A", "B"),
+    ("Sunn O))) feat. Sunn O)))", "Sunn O)))", "Sunn O)))"),
+    ("A (feat. Sunn O))))", "A", "Sunn O)))"),
+  )
+
+  expect sides_of(credit) == [host, guest]
+}
+
+test "the word and its marks may be typed in any way that matches" {
+  credit = each("Drake（ＦＥＡＴ．Rihanna）", "Drake Fe\u{301}\u{200b}at\u{0}. Rihanna")
+  expect sides_of(credit) == ["Drake", "Rihanna"]
+}
+
+test "dropping a bracket doesn't make a second The count" {
+  credit = each("(The A ft B, The)", "The (The A ft B, The), The")
+  expect sides_of(credit).map(side => names.key(side)) == ["a", "b"]
+}
+
+// Each pair is two ways to type one thing.
+table Piece | plain: Str  | fancy: Str {
+  name      | "a"         | "Á"
+  word      | " b "       | "\u{a0} B\t"
+  the       | " the "     | " THE "
+  feat      | " feat"     | " Fe\u{301}\u{200b}at"
+  ft        | " ft"       | " ＦＴ"
+  featuring | "featuring" | "FEATURING\u{0}"
+  stop      | "."         | "\u{200b}．"
+  comma     | ","         | "，"
+  quote     | "'"         | "\u{2bc}"
+  ampersand | "&"         | " and "
+  opening   | "("         | "（"
+  closing   | "]"         | "］"
+  space     | " "         | "\u{3000}"
+}
+
+test "credits that match have sides that match" (pieces: List<Piece>, has_the: (Bool, Bool)) {
+  plain = pieces.map(piece => piece.plain).join("")
+  fancy = (if has_the.0 { "The " } else { "" })
+    + pieces.map(piece => piece.fancy).join("")
+    + (if has_the.1 { ", The" } else { "" })
+  if names.key(plain) != names.key(fancy) { return }
+
+  expect sides_of(plain).map(side => names.key(side))
+    == sides_of(fancy).map(side => names.key(side))
+}
+
+test "any two names can be joined and split again" (host: Text, guest: Text) {
+  plain = [host, guest].map(name => "a{name.replace("(", "").replace("[", "")}z")
+  if split(Name("x {plain[1]}")) is not none { return }
+
+  expect sides_of("{plain[0]} feat. {plain[1]}") == plain
+}
