@@ -2,10 +2,9 @@
 part proofs/audit
 
 import ./logs { Entry, Log }
+import ./mentions { Mention, Rule }
 import ./plays { Play }
 import ./windows { Breach, Limit }
-
-pub type Rule = artist | album
 
 pub data Limits { artist: Limit, album: Limit }
 
@@ -21,47 +20,34 @@ pub type Verdict = clean | breached | incomplete
 
 pub data Audit { findings: List<Finding>, verdict: Verdict }
 
-// The name that an entry counts toward. It's empty if there's none, as for a single's album.
-fn Rule.key_of(self, entry: Entry) -> Text {
-  claim result == if self is :artist { entry.artist.key } else { entry.album.key }
-
-  match self {
-    :artist => entry.artist.key
-    :album => entry.album.key
-  }
-}
-
 // The harm that the program is for: these entries are different plays of one artist or album in the
 // three hours from `opens`, and there are more of them than the limit. A half-filled copy of
 // another of its entries isn't a different play.
-data Excess { key: Text, opens: Moment, entries: List<Frozen<Entry>> }
+data Excess { key: Text, opens: Moment, mentions: List<Mention> }
 
-spec fn Excess.occurs_in(self, logged: [Frozen<Entry>], rule: Rule, limit: Int) -> Bool {
-  @key.size > 0
-    and @entries.size > limit
-    and @entries.all_distinct(entry => plays.identify(entry))
-    and every entry in @entries {
-      logged.has(entry)
-        and rule.key_of(entry) == @key
-        and windows.is_inside(entry.start, @opens)
-        and not any other in logged {
-          rule.key_of(other) == @key and plays.is_copy_of(entry, other)
-        }
+spec fn Excess.occurs_in(self, logged: [Mention], limit: Int) -> Bool {
+  @mentions.size > limit
+    and @mentions.all_distinct(mention => plays.identify(mention))
+    and every mention in @mentions {
+      logged.has(mention)
+        and mention.key() == @key
+        and windows.is_inside(mention.entry.start, @opens)
+        and not any other in logged { other.key() == @key and plays.is_copy_of(mention, other) }
     }
 }
 
-spec fn Finding.lists(self, breach: Breach, entry: Frozen<Entry>) -> Bool {
-  any at, play in @plays { breach.from <= at < breach.to and play.entries.has(entry) }
+spec fn Finding.lists(self, breach: Breach, mention: Mention) -> Bool {
+  any at, play in @plays { breach.from <= at < breach.to and play.mentions.has(mention) }
 }
 
 // One breach has all the entries of the excess.
 spec fn Finding.reports(self, excess: Excess) -> Bool {
   any breach in @breaches {
-    every entry in excess.entries { @lists(breach, entry) }
+    every mention in excess.mentions { @lists(breach, mention) }
   }
 }
 
-spec fn Finding.is_true_to(self, group: [Frozen<Entry>]) -> Bool {
+spec fn Finding.is_true_to(self, group: [Mention]) -> Bool {
   plays.are_plays_of(@plays, group)
     and windows.are_separate(@breaches)
     and every breach in @breaches {
@@ -69,21 +55,20 @@ spec fn Finding.is_true_to(self, group: [Frozen<Entry>]) -> Bool {
     }
 }
 
-spec fn Finding.is_justified(self, logged: [Frozen<Entry>], rule: Rule, limit: Int) -> Bool {
+spec fn Finding.is_justified(self, logged: [Mention], rule: Rule, limit: Int) -> Bool {
   @rule == rule
     and @limit == limit
-    and @key.size > 0
     and @breaches.size > 0
-    and @is_true_to(logged.filter(entry => rule.key_of(entry) == @key))
+    and @is_true_to(logged.filter(mention => mention.key() == @key))
 }
 
 // `group` is all the entries that count toward `key`.
-fn check_name(key: Str, group: [Frozen<Entry>], rule: Rule, limit: Limit) -> Finding {
-  proved require every entry in group { rule.key_of(entry) == key }
+fn check_name(key: Str, group: [Mention], rule: Rule, limit: Limit) -> Finding {
+  proved require every mention in group { mention.key() == key }
   claim result.key == key and result.rule == rule and result.limit == limit
   claim result.is_true_to(group)
   claim every excess: Excess {
-    if excess.occurs_in(group, rule, limit) { result.reports(excess) }
+    if excess.occurs_in(group, limit) { result.reports(excess) }
   } by {
     excess_is_reported(result, group, excess)
   }
@@ -93,30 +78,29 @@ fn check_name(key: Str, group: [Frozen<Entry>], rule: Rule, limit: Limit) -> Fin
   Finding { rule, key, limit, plays: timeline, breaches }
 }
 
-fn check_rule(logged: [Frozen<Entry>], rule: Rule, limit: Limit) -> List<Finding> {
+fn check_rule(logged: [Mention], rule: Rule, limit: Limit) -> List<Finding> {
   claim every finding in result { finding.is_justified(logged, rule, limit) }
   claim result.all_distinct(finding => finding.key)
   claim every excess: Excess {
-    if excess.occurs_in(logged, rule, limit) {
+    if excess.occurs_in(logged, limit) {
       any finding in result { finding.reports(excess) }
     }
   }
 
-  groups = logged.group_by(entry => rule.key_of(entry))
+  groups = logged.group_by(mention => mention.key())
   checked = groups.map((key, group) => check_name(key, group, rule, limit))
-  findings =
-    checked.filter(finding => not finding.key.is_empty() and not finding.breaches.is_empty())
+  findings = checked.filter(finding => not finding.breaches.is_empty())
 
   prove every excess: Excess {
-    if excess.occurs_in(logged, rule, limit) {
+    if excess.occurs_in(logged, limit) {
       any finding in findings { finding.reports(excess) }
     }
   } by {
-    prove logged.has(excess.entries[0])
+    prove logged.has(excess.mentions[0])
     prove groups.has(excess.key)
     if groups.get(excess.key) is some(group) {
-      prove group == logged.filter(entry => rule.key_of(entry) == excess.key)
-      prove excess.occurs_in(group, rule, limit)
+      prove group == logged.filter(mention => mention.key() == excess.key)
+      prove excess.occurs_in(group, limit)
       prove any finding in checked { finding.key == excess.key and finding.reports(excess) }
     }
   }
@@ -129,14 +113,18 @@ pub fn check(all_logs: [Log], limits: Limits) -> Audit {
 
   // No breach is missed.
   claim every rule: Rule, excess: Excess {
-    if excess.occurs_in(logged, rule, limits.under(rule)) {
+    if excess.occurs_in(mentions.of_entries(logged, rule), limits.under(rule)) {
       any finding in result.findings { finding.rule == rule and finding.reports(excess) }
     }
   }
 
   // Every breach is real, and is reported once.
   claim every finding in result.findings {
-    finding.is_justified(logged, finding.rule, limits.under(finding.rule))
+    finding.is_justified(
+      mentions.of_entries(logged, finding.rule),
+      finding.rule,
+      limits.under(finding.rule),
+    )
   }
 
   claim result.findings.all_distinct(finding => (finding.rule, finding.key))
@@ -147,7 +135,8 @@ pub fn check(all_logs: [Log], limits: Limits) -> Audit {
   claim (result.verdict is :breached) == not result.findings.is_empty()
 
   entries = all_logs.flat_map(log => log.entries)
-  findings = check_rule(entries, :artist, limits.artist) + check_rule(entries, :album, limits.album)
+  findings = check_rule(mentions.of_entries(entries, :artist), :artist, limits.artist)
+    + check_rule(mentions.of_entries(entries, :album), :album, limits.album)
   verdict: Verdict = if not findings.is_empty() {
     :breached
   } else if all_logs.any(log => not log.problems.is_empty()) {
@@ -169,13 +158,12 @@ pub proof fn copy_changes_no_play(
   rule: Rule,
   key: Text,
 ) {
-  spec before = logged.filter(entry => rule.key_of(entry) == key)
-  spec after = relogged.filter(entry => rule.key_of(entry) == key)
+  spec before = mentions.of_entries(logged, rule).filter(mention => mention.key() == key)
+  spec after = mentions.of_entries(relogged, rule).filter(mention => mention.key() == key)
 
-  require logged.has(full), plays.is_copy_of(half, full), half.album.key == full.album.key
+  require logged.has(full), mentions.is_half_filled(half, full)
   require every entry in logged { relogged.has(entry) }
   require every entry in relogged { logged.has(entry) or entry == half }
-  require key.size > 0
 
   claim every play in plays.timeline(before) {
     any other in plays.timeline(after) { other.identity == play.identity }
@@ -185,8 +173,6 @@ pub proof fn copy_changes_no_play(
     any other in plays.timeline(before) { other.identity == play.identity }
   }
 
-  // Wherever the copy counts, so does its full entry.
-  prove if after.has(half) { before.has(full) and after.has(full) }
   plays.plays_follow_originals(before, after)
   plays.plays_follow_originals(after, before)
 }

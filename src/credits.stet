@@ -1,12 +1,22 @@
-// Parts a credit such as "Drake (feat. Rihanna)" from its guest.
+// Finds the artists in a credit such as "Drake (feat. Rihanna)".
 import unicode
 import ./names { Name }
+
+// Returns each artist once, in the credit's order. A blank credit has none.
+pub fn artists_of(credit: Frozen<Name>) -> List<Frozen<Name>> {
+  if credit.key.is_empty() { return [] }
+  (host, guest) = split(credit) else return [credit]
+  names.distinct(artists_of(Frozen.of(host)) + artists_of(Frozen.of(guest)))
+}
+
+// A quick test, which most credits fail.
+pub fn may_split(credit: Name) -> Bool { credit.key.contains("feat") or credit.key.contains("ft") }
 
 // Splits at the last "feat", "ft" or "featuring" that has a name on both sides.
 // - The key decides, so that credits that match always have sides that match. The sides are spelled
 //   as logged, unless that would make other names of them.
-pub fn split(credit: Name) -> (Name, Name)? {
-  if not credit.key.contains("feat") and not credit.key.contains("ft") { return none }
+fn split(credit: Name) -> (Name, Name)? {
+  if not may_split(credit) { return none }
 
   (host, guest) = try split_spelling(names.plain_spelling(credit.key))
   if split_spelling(credit.written) is some(logged)

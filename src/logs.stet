@@ -8,8 +8,8 @@ pub data Entry {
   log_name: Text,
   line: Int,
   show: Text,
-  artist: Name,
-  album: Name,
+  artist: Frozen<Name>,
+  album: Frozen<Name>,
   title: Name,
   start: Moment,
   written_start: Text,
@@ -307,8 +307,8 @@ fn read_entry(log_name: Str, line: Int, cells: [Text], columns: Columns) -> Entr
     log_name,
     line,
     show: cells[columns.show],
-    artist: Name(cells[columns.artist]),
-    album: Name(cells[columns.album]),
+    artist: Frozen.of(Name(cells[columns.artist])),
+    album: Frozen.of(Name(cells[columns.album])),
     title: Name(cells[columns.title]),
     start: parse_start(cells[columns.start]),
     written_start: cells[columns.start],

@@ -14,8 +14,8 @@ test "an entry keeps what was written, and where" {
         log_name: "a.csv",
         line: 2,
         show: "Drive",
-        artist: Name { written: "Queen", key: "queen" },
-        album: Name { written: "Jazz", key: "jazz" },
+        artist: Frozen.of(Name { written: "Queen", key: "queen" }),
+        album: Frozen.of(Name { written: "Jazz", key: "jazz" }),
         title: Name { written: "Mustapha", key: "mustapha" },
         start: Moment.from_seconds(1_799_262_300),
         written_start: "2027-01-06T14:05:00-05:00",

@@ -341,3 +341,93 @@ test "a copy with no artist leaves a run incomplete, and not in breach" with sce
   half = csv_of(["Drive,,Jazz,{each("Mustapha", "")},2027-01-06T12:00:00-05:00"])
   expect run_on([full, half], artist_limit: 1, album_limit: 1).exit_code == 3
 }
+
+test "a play counts toward its guests too" with scenarios {
+  log = csv_of([
+    "Drive,Rihanna FT Drake,Anti,Work,2027-01-05T16:00:00-05:00",
+    "Drive,Drake,Views,Hotline Bling,2027-01-05T16:20:00-05:00",
+    "Drive,Drake (feat. Rihanna),Take Care,Take Care,2027-01-05T16:40:00-05:00",
+    "Drive,Little Feat [ft. Bonnie Raitt],Join the Band,Trouble,2027-01-05T20:00:00-05:00",
+    "Drive,Little Feat,Dixie Chicken,Two Trains,2027-01-05T20:10:00-05:00",
+    "Drive,Bonnie Raitt featuring Dr. John feat. Little Feat,Live,Rocket,2027-01-05T20:20:00-05:00",
+  ])
+
+  expect run_on([log], artist_limit: 2, album_limit: 3) == CommandResult {
+    exit_code: 1,
+    stdout: """
+      Artist "Drake" went over the limit of 2 in three hours:
+        Breach: 3 plays in 0h 40m 00s (#1 to #3)
+          #  Start                      Artist                 Title          Album      Show   Logged at
+          1  2027-01-05T16:00:00-05:00  Rihanna FT Drake       Work           Anti       Drive  a.csv:2
+          2  2027-01-05T16:20:00-05:00  Drake                  Hotline Bling  Views      Drive  a.csv:3
+          3  2027-01-05T16:40:00-05:00  Drake (feat. Rihanna)  Take Care      Take Care  Drive  a.csv:4
+
+      Artist "Little Feat" went over the limit of 2 in three hours:
+        Breach: 3 plays in 0h 20m 00s (#1 to #3)
+          #  Start                      Artist                                             Title       Album          Show   Logged at
+          1  2027-01-05T20:00:00-05:00  Little Feat [ft. Bonnie Raitt]                     Trouble     Join the Band  Drive  a.csv:5
+          2  2027-01-05T20:10:00-05:00  Little Feat                                        Two Trains  Dixie Chicken  Drive  a.csv:6
+          3  2027-01-05T20:20:00-05:00  Bonnie Raitt featuring Dr. John feat. Little Feat  Rocket      Live           Drive  a.csv:7
+
+      Logs:
+        a.csv: 6 entries checked
+
+      Result: 2 breaches.
+
+      """,
+  }
+}
+
+test "a credit splits only at a word between two names, and counts once for each" with scenarios {
+  log = csv_of([
+    "Drive,Little Feat,,Two Trains,2027-01-05T12:00:00-05:00",
+    "Drive,Little,,One,2027-01-05T12:05:00-05:00",
+    "Drive,Ft. Worth Symphony,,Largo,2027-01-05T12:10:00-05:00",
+    "Drive,Worth Symphony,,Adagio,2027-01-05T12:15:00-05:00",
+    "Drive,Drake & 21 Savage,,Rich Flex,2027-01-05T12:20:00-05:00",
+    "Drive,Drake feat. DRAKE,,Headlines,2027-01-05T12:25:00-05:00",
+    "Drive,Future,,Wait for U (feat. Drake),2027-01-05T12:30:00-05:00",
+    "Drive,Taylor Swift Band,,Two,2027-01-05T12:35:00-05:00",
+    "Drive,Band,,Three,2027-01-05T12:40:00-05:00",
+  ])
+
+  expect run_on([log], artist_limit: 1, album_limit: 1) == CommandResult {
+    stdout: """
+      Logs:
+        a.csv: 9 entries checked (9 with no album)
+
+      Result: clean. No artist or album went over its limit.
+
+      """,
+  }
+}
+
+test "a repeat is one play, however it's credited" with scenarios {
+  first = csv_of([
+    "Drive,Drake,Take Care,Take Care,2027-01-05T16:00:00-05:00",
+    "Drive,Rihanna,Anti,Needed Me,2027-01-05T17:00:00-05:00",
+  ])
+
+  second = csv_of([
+    "Late,Drake feat. Rihanna,Take Care,Take Care,2027-01-05T16:00:00-05:00",
+    "Late,Drake ft Rihanna,Take Care,,2027-01-05T16:00:00-05:00",
+  ])
+
+  expect run_on([first, second], artist_limit: 1, album_limit: 1) == CommandResult {
+    exit_code: 1,
+    stdout: """
+      Artist "Rihanna" went over the limit of 1 in three hours:
+        Breach: 2 plays in 1h 00m 00s (#1 to #2)
+          #  Start                      Artist               Title      Album      Show   Logged at
+          1  2027-01-05T16:00:00-05:00  Drake feat. Rihanna  Take Care  Take Care  Late   b.csv:2, b.csv:3
+          2  2027-01-05T17:00:00-05:00  Rihanna              Needed Me  Anti       Drive  a.csv:3
+
+      Logs:
+        a.csv: 2 entries checked
+        b.csv: 2 entries checked
+
+      Result: 1 breach.
+
+      """,
+  }
+}

@@ -8,6 +8,16 @@ pub spec fn Name.is_from(self, cell: Text?) -> Bool { cell == @written and @key 
 
 pub fn Name.new(written: Str) -> Name { Name { written, key: key(written) } }
 
+// Keeps the first spelling of each name.
+pub fn distinct(all_names: [Frozen<Name>]) -> List<Frozen<Name>> {
+  var seen = Set<Text>(), kept = List<Frozen<Name>>()
+  for name in all_names {
+    if seen.add(name.key) { kept.push(name) }
+  }
+
+  kept
+}
+
 // Two names match if they have the same key. It ignores case, accents, spacing, invisible
 // characters, the style of quotes and dashes, "&" for "and", and an opening or closing "The", which
 // all vary with who typed the name. Only a blank name's key is empty.

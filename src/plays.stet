@@ -1,87 +1,94 @@
-// Turns entries into plays. Logs that overlap have several entries for one play.
+// Turns the entries of one artist or album into plays. Logs that overlap have several entries for
+// one play.
 part proofs/plays
 
-import ./logs { Entry }
+import ./mentions { Mention }
 
-// The show and the album are left out, since two logs may label the same play differently.
+// The show, the album and the rest of the credit are left out, since two logs may label the same
+// play differently.
 pub data Identity { start: Moment, artist: Text, title: Text }
 
 // A play that has a full entry has that entry's identity.
-pub data Play { identity: Identity, entries: List<Frozen<Entry>> }
+pub data Play { identity: Identity, mentions: List<Mention> }
 
 // The entry that stands for the play in the report.
-pub fn Play.shown_entry(self) -> read Entry {
-  @entries[@entries.find_where(entry => is_full(entry)) else 0]
+pub fn Play.shown(self) -> read Mention {
+  @mentions[@mentions.find_where(mention => is_full(mention)) else 0]
 }
 
-pub fn identify(entry: Entry) -> Identity {
-  claim result.start == entry.start
-  claim result.artist == entry.artist.key and result.title == entry.title.key
+pub fn identify(mention: Mention) -> Identity {
+  claim result.start == mention.entry.start
+  claim result.artist == mention.artist.key and result.title == mention.entry.title.key
 
-  Identity { start: entry.start, artist: entry.artist.key, title: entry.title.key }
+  Identity {
+    start: mention.entry.start,
+    artist: mention.artist.key,
+    title: mention.entry.title.key,
+  }
 }
 
-pub fn is_full(entry: Entry) -> Bool {
-  claim result == (entry.artist.key.size > 0 and entry.title.key.size > 0)
+pub fn is_full(mention: Mention) -> Bool {
+  claim result == (mention.artist.key.size > 0 and mention.entry.title.key.size > 0)
 
-  not entry.artist.key.is_empty() and not entry.title.key.is_empty()
+  not mention.artist.key.is_empty() and not mention.entry.title.key.is_empty()
 }
 
 // The entry is the full one with its artist, its title or both left blank.
-pub spec fn is_copy_of(entry: Entry, full: Entry) -> Bool {
+pub spec fn is_copy_of(mention: Mention, full: Mention) -> Bool {
   is_full(full)
-    and not is_full(entry)
-    and entry.start == full.start
-    and (entry.artist.key.size == 0 or entry.artist.key == full.artist.key)
-    and (entry.title.key.size == 0 or entry.title.key == full.title.key)
+    and not is_full(mention)
+    and mention.entry.start == full.entry.start
+    and (mention.artist.key.size == 0 or mention.artist.key == full.artist.key)
+    and (mention.entry.title.key.size == 0 or mention.entry.title.key == full.entry.title.key)
 }
 
 // The entry is among them, and isn't a half-filled copy of another.
-pub spec fn is_original(entry: Frozen<Entry>, entries: [Frozen<Entry>]) -> Bool {
-  entries.has(entry) and not any other in entries { is_copy_of(entry, other) }
+pub spec fn is_original(mention: Mention, group: [Mention]) -> Bool {
+  group.has(mention) and not any other in group { is_copy_of(mention, other) }
 }
 
 // A half-filled copy goes with the first full entry that fits. Any other entry stands for itself.
-spec fn play_of(entry: Frozen<Entry>, entries: [Frozen<Entry>]) -> Identity {
-  if entries.find_where(other => is_copy_of(entry, other)) is some(at) {
-    identify(entries[at])
+spec fn play_of(mention: Mention, group: [Mention]) -> Identity {
+  if group.find_where(other => is_copy_of(mention, other)) is some(at) {
+    identify(group[at])
   } else {
-    identify(entry)
+    identify(mention)
   }
 }
 
 // No play counts twice, is lost or is made up, and each has all of its own entries and no others.
-pub spec fn are_plays_of(plays: [Play], entries: [Frozen<Entry>]) -> Bool {
+pub spec fn are_plays_of(plays: [Play], group: [Mention]) -> Bool {
   plays.all_distinct(play => play.identity)
-    and (every entry in entries {
-      any play in plays { play.identity == play_of(entry, entries) }
+    and (every mention in group {
+      any play in plays { play.identity == play_of(mention, group) }
     })
     and every play in plays {
-      play.entries.size > 0
-        and play.entries == entries.filter(entry => play_of(entry, entries) == play.identity)
+      play.mentions.size > 0
+        and play.mentions == group.filter(mention => play_of(mention, group) == play.identity)
     }
 }
 
 // Maps the identity of each half-filled copy to that of the first full entry that fits it.
-fn find_originals(entries: [Frozen<Entry>]) -> Map<Identity, Identity> {
-  claim every entry in entries { identify_play(entry, result) == play_of(entry, entries) }
+fn find_originals(group: [Mention]) -> Map<Identity, Identity> {
+  claim every mention in group { identify_play(mention, result) == play_of(mention, group) }
 
   // Few entries are half filled, so only the full ones at their moments are worth listing.
-  moments = Set.of(entries.filter(entry => not is_full(entry)).map(entry => entry.start))
+  moments =
+    Set.of(group.filter(mention => not is_full(mention)).map(mention => mention.entry.start))
   if moments.is_empty() { return Map() }
 
   var originals = Map<Identity, Identity>()
-  for at, entry in entries {
-    invariant every half in entries {
-      if entries[..at].find_where(other => is_copy_of(half, other)) is some(first) {
-        originals.get(identify(half)) == identify(entries[first])
+  for at, mention in group {
+    invariant every half in group {
+      if group[..at].find_where(other => is_copy_of(half, other)) is some(first) {
+        originals.get(identify(half)) == identify(group[first])
       } else {
         not originals.has(identify(half))
       }
     }
 
-    if not is_full(entry) or not moments.has(entry.start) { continue }
-    full = identify(entry)
+    if not is_full(mention) or not moments.has(mention.entry.start) { continue }
+    full = identify(mention)
     _ = originals.get_or_insert(Identity { ..full, artist: "" }, full)
     _ = originals.get_or_insert(Identity { ..full, title: "" }, full)
     _ = originals.get_or_insert(Identity { ..full, artist: "", title: "" }, full)
@@ -90,38 +97,39 @@ fn find_originals(entries: [Frozen<Entry>]) -> Map<Identity, Identity> {
   originals
 }
 
-fn identify_play(entry: Entry, originals: Map<Identity, Identity>) -> Identity {
-  identity = identify(entry)
+fn identify_play(mention: Mention, originals: Map<Identity, Identity>) -> Identity {
+  identity = identify(mention)
   if originals.get(identity) is some(full) { full } else { identity }
 }
 
-fn group_plays(entries: [Frozen<Entry>], originals: Map<Identity, Identity>) -> List<Play> {
+fn group_plays(group: [Mention], originals: Map<Identity, Identity>) -> List<Play> {
   claim result.all_distinct(play => play.identity)
-  claim every entry in entries {
-    any play in result { play.identity == identify_play(entry, originals) }
+  claim every mention in group {
+    any play in result { play.identity == identify_play(mention, originals) }
   }
 
   claim every play in result {
-    play.entries.size > 0
-      and play.entries == entries.filter(entry => identify_play(entry, originals) == play.identity)
+    play.mentions.size > 0
+      and play.mentions
+        == group.filter(mention => identify_play(mention, originals) == play.identity)
   }
 
-  entries
-    .group_by(entry => identify_play(entry, originals))
-    .map((identity, repeats) => Play { identity, entries: repeats })
+  group
+    .group_by(mention => identify_play(mention, originals))
+    .map((identity, repeats) => Play { identity, mentions: repeats })
 }
 
 // Returns each play once, in the order that they started.
-pub fn timeline(entries: [Frozen<Entry>]) -> List<Play> {
-  claim are_plays_of(result, entries)
+pub fn timeline(group: [Mention]) -> List<Play> {
+  claim are_plays_of(result, group)
   claim every j in 0..result.size {
     every i in 0..j { result[i].identity.start <= result[j].identity.start }
   }
 
-  originals = find_originals(entries)
-  found = group_plays(entries, originals)
+  originals = find_originals(group)
+  found = group_plays(group, originals)
   prove every play in found {
-    play.entries == entries.filter(entry => play_of(entry, entries) == play.identity)
+    play.mentions == group.filter(mention => play_of(mention, group) == play.identity)
   }
 
   found.sorted_by(play => play.identity.start)

@@ -2,14 +2,15 @@ import ./helpers { log_of }
 
 // Returns the lines on which each play is logged. The first row is line 2.
 fn lines_by_play(rows: [Str]) -> List<List<Int>> {
-  timeline(log_of(rows).entries).map(play => play.entries.map(entry => entry.line))
+  group = mentions.of_entries(log_of(rows).entries, :album)
+  timeline(group).map(play => play.mentions.map(mention => mention.entry.line))
 }
 
-test "a repeat is one play, whatever its show, album, spelling or offset" {
+test "a repeat is one play, whatever its show, album, guests, spelling or offset" {
   expect lines_by_play([
     "Drive,Queen,Jazz,Mustapha,2027-01-06T14:05:00-05:00",
     "Drive,ABBA,Arrival,Tiger,2027-01-06T14:09:00-05:00",
-    "Evening,QUEEN,,mustapha,2027-01-06T19:05:00Z",
+    "Evening,QUEEN feat. David Bowie,Hits,mustapha,2027-01-06T19:05:00Z",
   ]) == [[2, 4], [3]]
 }
 

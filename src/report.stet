@@ -168,15 +168,15 @@ fn Episode.describe(self) -> List<Text> {
 
   from = @breaches[0].from
   listed = @finding.plays[from..@breaches[@breaches.size - 1].to]
-  entry = listed[0].shown_entry()
+  shown = listed[0].shown()
   subject = match @finding.rule {
-    :artist => "Artist \"{printable(entry.artist.written)}\""
-    :album => "Album \"{printable(entry.album.written)}\""
+    :artist => "Artist \"{printable(shown.name.written)}\""
+    :album => "Album \"{printable(shown.name.written)}\""
   }
 
   var lines: List<Text> = ["{subject} went over the limit of {@finding.limit} in three hours:"]
   lines += @breaches.map(breach => describe_breach(@finding, breach, from))
-  if listed.any(play => play.identity.artist != entry.artist.key) {
+  if listed.any(play => play.identity.artist != shown.artist.key) {
     lines.push("  The artists differ, so this is a compilation, or albums that share a title.")
   }
 
@@ -208,7 +208,8 @@ fn describe_span(span: Duration) -> Text {
 }
 
 spec fn shows(row: [Text], number: Int, play: Play) -> Bool {
-  play.entries.get(play.entries.find_where(each => plays.is_full(each)) else 0) is some(entry)
+  play.mentions.get(play.mentions.find_where(each => plays.is_full(each)) else 0)?.entry
+      is some(entry)
     and row is [label, start, artist, title, album, show, places]
     and label == signed_decimal(number)
     and start == entry.written_start
@@ -217,7 +218,9 @@ spec fn shows(row: [Text], number: Int, play: Play) -> Bool {
     and title == entry.title.written
     and album == entry.album.written
     and places
-      == play.entries.map(each => each.log_name.bytes + ":" + signed_decimal(each.line)).join(", ")
+      == play.mentions
+        .map(each => each.entry.log_name.bytes + ":" + signed_decimal(each.entry.line))
+        .join(", ")
 }
 
 // A repeated play is shown as its first full entry has it, or else its first, with every place
@@ -228,7 +231,7 @@ fn rows_of(listed: [Play]) -> List<List<Text>> {
 
   var rows: List<List<Text>> = [["#", "Start", "Artist", "Title", "Album", "Show", "Logged at"]]
   for at, play in listed {
-    entry = play.shown_entry()
+    entry = play.shown().entry
     rows.push([
       "{at + 1}",
       entry.written_start,
@@ -236,7 +239,7 @@ fn rows_of(listed: [Play]) -> List<List<Text>> {
       entry.title.written,
       entry.album.written,
       entry.show,
-      play.entries.map(each => "{each.log_name}:{each.line}").join(", "),
+      play.mentions.map(each => "{each.entry.log_name}:{each.entry.line}").join(", "),
     ])
   }
 

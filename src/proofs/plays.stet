@@ -1,30 +1,30 @@
 // Why half-filled copies make no difference to which plays there are.
 part of plays
 
-pub proof fn original_is_a_play(plays: [Play], entries: [Frozen<Entry>], entry: Frozen<Entry>) {
-  require are_plays_of(plays, entries), is_original(entry, entries)
-  claim any play in plays { play.identity == identify(entry) }
+pub proof fn original_is_a_play(plays: [Play], group: [Mention], mention: Mention) {
+  require are_plays_of(plays, group), is_original(mention, group)
+  claim any play in plays { play.identity == identify(mention) }
 }
 
-proof fn play_has_an_original(plays: [Play], entries: [Frozen<Entry>], play: Play) {
-  require are_plays_of(plays, entries), plays.has(play)
-  claim any entry in entries {
-    is_original(entry, entries) and identify(entry) == play.identity
+proof fn play_has_an_original(plays: [Play], group: [Mention], play: Play) {
+  require are_plays_of(plays, group), plays.has(play)
+  claim any mention in group {
+    is_original(mention, group) and identify(mention) == play.identity
   }
 
   // Its first entry is an original, or else a copy of one.
-  first = play.entries[0]
-  prove entries.has(first) and play_of(first, entries) == play.identity
+  first = play.mentions[0]
+  prove group.has(first) and play_of(first, group) == play.identity
 }
 
-pub proof fn plays_follow_originals(some_entries: [Frozen<Entry>], others: [Frozen<Entry>]) {
-  require every entry in some_entries {
-    if is_original(entry, some_entries) { is_original(entry, others) }
+pub proof fn plays_follow_originals(some_mentions: [Mention], others: [Mention]) {
+  require every mention in some_mentions {
+    if is_original(mention, some_mentions) { is_original(mention, others) }
   }
 
-  claim every play in timeline(some_entries) {
+  claim every play in timeline(some_mentions) {
     any other in timeline(others) { other.identity == play.identity }
   } by {
-    play_has_an_original(timeline(some_entries), some_entries, play)
+    play_has_an_original(timeline(some_mentions), some_mentions, play)
   }
 }
