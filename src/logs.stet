@@ -1,8 +1,8 @@
 // Reads a play log: CSV with a header, and one entry on each line.
-import csv
 import time
 import unicode
 import ./names { Name }
+import ./sheets { Flaw, cell_under, column_of, find_column, split_cells }
 
 pub data Entry {
   log_name: Text,
@@ -27,48 +27,18 @@ type Columns { header: List<Text>, show: Size, artist: Size, album: Size, title:
   claim column_of(@header, "album") == @album and column_of(@header, "title") == @title
   claim column_of(@header, "start") == @start
 
-type Flaw { message: Text }
-
 pub fn Log.unreadable(name: Str, message: Str) -> Log {
   claim result.name == name and result.entries.is_empty() and result.problems.size == 1
 
   Log { name, problems: [Problem { line: none, message }] }
 }
 
-spec fn lines_of(contents: [u8]) -> List<List<u8>> {
-  (if contents.starts_with("\u{feff}") { contents[3..] } else { contents }).parts('\n')
-}
-
-spec fn has_writing(line: [u8]) -> Bool {
-  any byte in line {
-    '0' <= byte <= '9' or 'a' <= byte <= 'z' or 'A' <= byte <= 'Z'
-  }
-}
-
-spec fn is_blank(line: [u8]) -> Bool {
-  not has_writing(line)
-    and split_cells(line) returns cells
-    and every cell in cells { cell.is_empty() }
-}
-
-spec fn has_one_column(header: [Text], name: Str) -> Bool {
-  header.count(cell => cell.lower_ascii() == name) == 1
-}
-
 spec fn is_header(cells: [Text]) -> Bool {
-  has_one_column(cells, "show")
-    and has_one_column(cells, "artist")
-    and has_one_column(cells, "album")
-    and has_one_column(cells, "title")
-    and has_one_column(cells, "start")
-}
-
-spec fn column_of(header: [Text], name: Str) -> Int? {
-  header.find_where(cell => cell.lower_ascii() == name)
-}
-
-spec fn cell_under(header: [Text], cells: [Text], name: Str) -> Text? {
-  if column_of(header, name) is some(at) { cells.get(at) } else { none }
+  sheets.has_one_column(cells, "show")
+    and sheets.has_one_column(cells, "artist")
+    and sheets.has_one_column(cells, "album")
+    and sheets.has_one_column(cells, "title")
+    and sheets.has_one_column(cells, "start")
 }
 
 // The start begins with a year from 1990 to 2099.
@@ -123,7 +93,7 @@ spec fn needs_entry(header: [Text], row: [u8]) -> Bool {
 }
 
 spec fn needs_problem(header: [Text], row: [u8]) -> Bool {
-  not is_blank(row) and not (split_cells(row) returns cells and is_flawless(header, cells))
+  not sheets.is_blank(row) and not (split_cells(row) returns cells and is_flawless(header, cells))
 }
 
 // Each row at the positions `from..to` has an entry and a problem exactly if it needs them.
@@ -150,8 +120,8 @@ spec fn Log.is_drawn_from(self, header: [Text], lines: [List<u8>], from: Int, to
 // A line that can't be read becomes a problem, and the lines after it are still read.
 // - The claims take a line's cells and a name's key as given. Working those out is only tested.
 pub fn parse(name: Str, contents: [u8]) -> Log {
-  spec written = lines_of(contents)
-  spec top = written.find_where(line => not is_blank(line))
+  spec written = sheets.lines_of(contents)
+  spec top = written.find_where(line => not sheets.is_blank(line))
 
   claim result.name == name
 
@@ -159,7 +129,7 @@ pub fn parse(name: Str, contents: [u8]) -> Log {
   claim if top is some(at)
       and split_cells(written[at]) returns header
       and is_header(header)
-      and not has_time_of_day(written[at]) {
+      and not sheets.has_time_of_day(written[at]) {
     result.accounts_for(header, written, at + 1, written.size)
       and result.is_drawn_from(header, written, at + 1, written.size)
   } else {
@@ -170,8 +140,8 @@ pub fn parse(name: Str, contents: [u8]) -> Log {
   // it was split into cells. No start is a stand-in, or is hidden in the header.
   claim if result.problems.is_empty() {
     every at, line in written {
-      not has_writing(line)
-        or (top == at and not has_time_of_day(line))
+      not sheets.has_writing(line)
+        or (top == at and not sheets.has_time_of_day(line))
         or any entry in result.entries {
           entry.line == at + 1
             and entry.artist.key.size > 0
@@ -183,7 +153,7 @@ pub fn parse(name: Str, contents: [u8]) -> Log {
 
   lines = (contents.strip_prefix("\u{feff}") else contents).split('\n').list()
   prove lines == written
-  first = lines.find_where(line => not is_skipped(line))
+  first = lines.find_where(line => not sheets.is_skipped(line))
     else return Log.unreadable(name, "it's empty, without even a header")
   prove top == first
   columns = find_columns(split_cells(lines[first])) catch flaw {
@@ -191,7 +161,7 @@ pub fn parse(name: Str, contents: [u8]) -> Log {
   }
 
   // Rows that have run into the header would pass for columns that are ignored.
-  if has_time_of_day(lines[first]) {
+  if sheets.has_time_of_day(lines[first]) {
     message = "the header has a time in it, so entries may have run into its line"
     return Log { name, problems: [Problem { line: first + 1, message }] }
   }
@@ -206,19 +176,6 @@ pub fn parse(name: Str, contents: [u8]) -> Log {
   }
 
   log
-}
-
-// Looks for hours, minutes and seconds, which every start has, and "Time (UTC-05:00)" doesn't.
-fn has_time_of_day(line: [u8]) -> Bool {
-  line.map(byte => if byte.is_digit() { u8('0') } else { byte }).contains("0:00:00")
-}
-
-fn is_skipped(line: [u8]) -> Bool {
-  claim result == is_blank(line)
-
-  if line.any(byte => byte.is_letter() or byte.is_digit()) { return false }
-  cells = split_cells(line) catch _ { return false }
-  cells.all(cell => cell.is_empty())
 }
 
 fn Log.add_row(edit self, line: Int, bytes: [u8], columns: Columns) {
@@ -240,7 +197,7 @@ fn Log.add_row(edit self, line: Int, bytes: [u8], columns: Columns) {
     @problems == old @problems
   }
 
-  if is_skipped(bytes) { return }
+  if sheets.is_skipped(bytes) { return }
   entry = read_entry(@name, line, split_cells(bytes), columns) catch flaw {
     @problems.push(Problem { line, message: flaw.message })
     return
@@ -252,17 +209,6 @@ fn Log.add_row(edit self, line: Int, bytes: [u8], columns: Columns) {
   }
 
   @entries.push(Frozen.of(entry))
-}
-
-// Each line is read by itself, so that a quote that's left open can't swallow the entries after it.
-fn split_cells(line: [u8]) -> List<Text> {
-  text = line.trim_end().utf8() else fail Flaw { message: "the line isn't UTF-8" }
-  leniency = csv.Leniency { quotes: :allow_stray, trim_around_quotes: true }
-  rows = csv.rows(csv.repair(text, ',', leniency), ',') catch e {
-    fail Flaw { message: "the line isn't valid CSV: {e.kind.message()}" }
-  }
-
-  rows.flat_map(row => row.map(cell => copy unicode.trim(cell)))
 }
 
 fn find_columns(header: [Text]) -> Columns {
@@ -277,19 +223,6 @@ fn find_columns(header: [Text]) -> Columns {
     title: find_column(header, "title"),
     start: find_column(header, "start"),
   }
-}
-
-fn find_column(header: [Text], name: Str) -> Size {
-  claim succeeds == has_one_column(header, name)
-  claim if succeeds { column_of(header, name) == result }
-
-  at = header.find_where(cell => cell.lower_ascii() == name)
-    else fail Flaw { message: "the header has no \"{name}\" column" }
-  if header[at + 1..].any(cell => cell.lower_ascii() == name) {
-    fail Flaw { message: "the header has more than one \"{name}\" column" }
-  }
-
-  at
 }
 
 fn read_entry(log_name: Str, line: Int, cells: [Text], columns: Columns) -> Entry {

@@ -1,4 +1,5 @@
 import ./helpers { header }
+import ./sheets
 
 const good_row = "Drive,Queen,Jazz,Mustapha,2027-01-06T14:05:00-05:00\n"
 

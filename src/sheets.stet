@@ -1,0 +1,70 @@
+// Reads CSV that has a header, and one row on each line.
+import csv
+import unicode
+
+pub data Flaw { message: Text }
+
+pub spec fn lines_of(contents: [u8]) -> List<List<u8>> {
+  (if contents.starts_with("\u{feff}") { contents[3..] } else { contents }).parts('\n')
+}
+
+pub spec fn has_writing(line: [u8]) -> Bool {
+  any byte in line {
+    '0' <= byte <= '9' or 'a' <= byte <= 'z' or 'A' <= byte <= 'Z'
+  }
+}
+
+pub spec fn is_blank(line: [u8]) -> Bool {
+  not has_writing(line)
+    and split_cells(line) returns cells
+    and every cell in cells { cell.is_empty() }
+}
+
+pub spec fn has_one_column(header: [Text], name: Str) -> Bool {
+  header.count(cell => cell.lower_ascii() == name) == 1
+}
+
+pub spec fn column_of(header: [Text], name: Str) -> Int? {
+  header.find_where(cell => cell.lower_ascii() == name)
+}
+
+pub spec fn cell_under(header: [Text], cells: [Text], name: Str) -> Text? {
+  if column_of(header, name) is some(at) { cells.get(at) } else { none }
+}
+
+// Looks for hours, minutes and seconds, which every start has, and "Time (UTC-05:00)" doesn't.
+pub fn has_time_of_day(line: [u8]) -> Bool {
+  line.map(byte => if byte.is_digit() { u8('0') } else { byte }).contains("0:00:00")
+}
+
+pub fn is_skipped(line: [u8]) -> Bool {
+  claim result == is_blank(line)
+
+  if line.any(byte => byte.is_letter() or byte.is_digit()) { return false }
+  cells = split_cells(line) catch _ { return false }
+  cells.all(cell => cell.is_empty())
+}
+
+// Each line is read by itself, so that a quote that's left open can't swallow the entries after it.
+pub fn split_cells(line: [u8]) -> List<Text> {
+  text = line.trim_end().utf8() else fail Flaw { message: "the line isn't UTF-8" }
+  leniency = csv.Leniency { quotes: :allow_stray, trim_around_quotes: true }
+  rows = csv.rows(csv.repair(text, ',', leniency), ',') catch e {
+    fail Flaw { message: "the line isn't valid CSV: {e.kind.message()}" }
+  }
+
+  rows.flat_map(row => row.map(cell => copy unicode.trim(cell)))
+}
+
+pub fn find_column(header: [Text], name: Str) -> Size {
+  claim succeeds == has_one_column(header, name)
+  claim if succeeds { column_of(header, name) == result }
+
+  at = header.find_where(cell => cell.lower_ascii() == name)
+    else fail Flaw { message: "the header has no \"{name}\" column" }
+  if header[at + 1..].any(cell => cell.lower_ascii() == name) {
+    fail Flaw { message: "the header has more than one \"{name}\" column" }
+  }
+
+  at
+}
