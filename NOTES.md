@@ -47,8 +47,8 @@
   Symphony" and "Little Feat, The" stay whole.
 - When a credit splits, every bracket that's open at that word is dropped, and so is the one that
   closes it, if any. So "A (feat. B feat. C)" is A, B and C, and "A (feat. B) & C" is A and "B & C".
-- A names list has no good header if that has six or more columns and one ends in a kind, such as
-  "album", since the list may have lost its line ends.
+- A names list has no good header if that has five or more columns and one has a kind, such as
+  "album", in its name, since the list may have lost its line ends.
 - A refusal gives the list's first bad row, or else the first row of one circle.
 - A row may be repeated. A "shared" row does nothing for a title that other rows turn into another.
 - A blank artist is a problem, though the play still counts toward its album, unless that title is

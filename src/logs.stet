@@ -231,11 +231,7 @@ fn read_entry(log_name: Str, line: Int, cells: [Text], columns: Columns) -> Entr
     result.log_name == log_name and result.line == line and result.records(columns.header, cells)
   }
 
-  if cells.size != columns.header.size {
-    found = cells.size.with_noun("cell", "cells")
-    fail Flaw { message: "the line has {found}, and the header has {columns.header.size}" }
-  }
-
+  sheets.check_width(cells, columns.header)
   Entry {
     log_name,
     line,

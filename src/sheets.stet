@@ -68,3 +68,12 @@ pub fn find_column(header: [Text], name: Str) -> Size {
 
   at
 }
+
+pub fn check_width(cells: [Text], header: [Text]) {
+  claim succeeds == (cells.size == header.size)
+
+  if cells.size != header.size {
+    found = cells.size.with_noun("cell", "cells")
+    fail Flaw { message: "the line has {found}, and the header has {header.size}" }
+  }
+}
