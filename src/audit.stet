@@ -3,6 +3,7 @@ part proofs/audit
 
 import ./logs { Entry, Log }
 import ./mentions { Mention, Rule }
+import ./name_list { NameList }
 import ./plays { Play }
 import ./windows { Breach, Limit }
 
@@ -108,12 +109,12 @@ fn check_rule(logged: [Mention], rule: Rule, limit: Limit) -> List<Finding> {
   findings
 }
 
-pub fn check(all_logs: [Log], limits: Limits) -> Audit {
+pub fn check(all_logs: [Log], list: NameList, limits: Limits) -> Audit {
   spec logged = all_logs.flat_map(log => log.entries)
 
   // No breach is missed.
   claim every rule: Rule, excess: Excess {
-    if excess.occurs_in(mentions.of_entries(logged, rule), limits.under(rule)) {
+    if excess.occurs_in(mentions.of_entries(logged, rule, list), limits.under(rule)) {
       any finding in result.findings { finding.rule == rule and finding.reports(excess) }
     }
   }
@@ -121,7 +122,7 @@ pub fn check(all_logs: [Log], limits: Limits) -> Audit {
   // Every breach is real, and is reported once.
   claim every finding in result.findings {
     finding.is_justified(
-      mentions.of_entries(logged, finding.rule),
+      mentions.of_entries(logged, finding.rule, list),
       finding.rule,
       limits.under(finding.rule),
     )
@@ -135,8 +136,8 @@ pub fn check(all_logs: [Log], limits: Limits) -> Audit {
   claim (result.verdict is :breached) == not result.findings.is_empty()
 
   entries = all_logs.flat_map(log => log.entries)
-  findings = check_rule(mentions.of_entries(entries, :artist), :artist, limits.artist)
-    + check_rule(mentions.of_entries(entries, :album), :album, limits.album)
+  findings = check_rule(mentions.of_entries(entries, :artist, list), :artist, limits.artist)
+    + check_rule(mentions.of_entries(entries, :album, list), :album, limits.album)
   verdict: Verdict = if not findings.is_empty() {
     :breached
   } else if all_logs.any(log => not log.problems.is_empty()) {
@@ -155,11 +156,12 @@ pub proof fn copy_changes_no_play(
   relogged: [Frozen<Entry>],
   full: Frozen<Entry>,
   half: Frozen<Entry>,
+  list: NameList,
   rule: Rule,
   key: Text,
 ) {
-  spec before = mentions.of_entries(logged, rule).filter(mention => mention.key() == key)
-  spec after = mentions.of_entries(relogged, rule).filter(mention => mention.key() == key)
+  spec before = mentions.of_entries(logged, rule, list).filter(mention => mention.key() == key)
+  spec after = mentions.of_entries(relogged, rule, list).filter(mention => mention.key() == key)
 
   require logged.has(full), mentions.is_half_filled(half, full)
   require every entry in logged { relogged.has(entry) }

@@ -1,10 +1,11 @@
-import ./helpers { log_of }
+import ./helpers { log_of, names_csv_of }
 
 const limits = Limits { artist: 2, album: 1 }
 
 // Describes each breach by its rule and the titles of its plays.
-fn breaches_in(all_logs: [Log]) -> List<Text> {
-  check(all_logs, limits).findings.flat_map(finding => finding.breaches.map(breach => {
+fn breaches_in(all_logs: [Log], rows: [Str] = []) -> List<Text> {
+  list = name_list.parse(names_csv_of(rows))
+  check(all_logs, list, limits).findings.flat_map(finding => finding.breaches.map(breach => {
     titles = finding.plays[breach.from..breach.to].map(play => play.identity.title)
     "{finding.rule.name}: {titles.join(" ")}"
   }))
@@ -14,7 +15,7 @@ test "a breach crosses shows, logs and midnight" {
   monday =
     log_of(["Late,Queen,,a,2027-01-04T22:30:00-05:00", "Later,Queen,,b,2027-01-04T23:59:00-05:00"])
   tuesday = log_of(["Night,queen,,c,2027-01-05T01:29:59-05:00"])
-  expect check([monday], limits).verdict == :clean
+  expect check([monday], NameList.empty(), limits).verdict == :clean
   expect breaches_in([tuesday, monday]) == ["artist: a b c"]
 }
 
@@ -34,7 +35,7 @@ test "when the clocks go back, plays are further apart than they look" {
 
 test "overlapping logs don't make a breach, but playing a track again does" {
   log = log_of(["Drive,Queen,Jazz,a,2027-01-06T14:00:00Z"])
-  expect check([log, log, log], limits).verdict == :clean
+  expect check([log, log, log], NameList.empty(), limits).verdict == :clean
   expect breaches_in([log, log_of(["Drive,Queen,Jazz,a,2027-01-06T15:00:00Z"])]) == ["album: a a"]
 }
 
@@ -57,12 +58,37 @@ test "a half-filled entry counts toward an album that its full one doesn't name"
 
 test "an artist and an album with one name are counted apart" {
   log = log_of(["D,Queen,Queen,a,2027-01-06T14:00:00Z", "D,Queen,Jazz,b,2027-01-06T14:05:00Z"])
-  expect check([log], limits).verdict == :clean
+  expect check([log], NameList.empty(), limits).verdict == :clean
 }
 
 test "a problem is never clean, and doesn't hide a breach" {
   vague = log_of(["D,Queen,Jazz,a,2027-01-06T14:00:00"])
   busy = log_of(["D,Queen,Jazz,a,2027-01-06T14:00:00Z", "D,Queen,Jazz,b,2027-01-06T14:05:00Z"])
-  expect check([log_of([]), vague], limits).verdict == :incomplete
-  expect check([vague, busy], limits).verdict == :breached
+  expect check([log_of([]), vague], NameList.empty(), limits).verdict == :incomplete
+  expect check([vague, busy], NameList.empty(), limits).verdict == :breached
+}
+
+test "an album counts toward each of its rows, in place of itself, and is never split" {
+  log = log_of([
+    "D,Queen,Box ft Extras,a,2027-01-06T14:00:00Z",
+    "D,ABBA,One,b,2027-01-06T14:05:00Z",
+    "D,Blur,Two,c,2027-01-06T14:10:00Z",
+    "D,Blur,Box ft Extras,d,2027-01-06T14:15:00Z",
+    "D,Cher,Box,e,2027-01-06T14:20:00Z",
+  ])
+
+  expect breaches_in([log], ["album,Box ft Extras,One", "album,Box ft Extras,Two"])
+    == ["album: a b d", "album: a c d"]
+  expect breaches_in([log], ["artist,Box ft Extras,One"]) == ["album: a d"]
+}
+
+test "a counts as is never split" {
+  log = log_of([
+    "D,Duo,,a,2027-01-06T14:00:00Z",
+    "D,A,,b,2027-01-06T14:05:00Z",
+    "D,A ft B,,c,2027-01-06T14:10:00Z",
+  ])
+
+  expect breaches_in([log], ["artist,Duo,A ft B"]) == []
+  expect breaches_in([log], ["artist,Duo,A ft B", "artist,A ft B,A"]) == ["artist: a b c"]
 }

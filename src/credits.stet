@@ -1,12 +1,14 @@
 // Finds the artists in a credit such as "Drake (feat. Rihanna)".
 import unicode
+import ./aliases { Aliases }
 import ./names { Name }
 
-// Returns each artist once, in the credit's order. A blank credit has none.
-pub fn artists_of(credit: Frozen<Name>) -> List<Frozen<Name>> {
+// Returns each artist once, in the credit's order and then the rows'. A blank credit has none.
+pub fn artists_of(credit: Frozen<Name>, rows: Aliases) -> List<Frozen<Name>> {
   if credit.key.is_empty() { return [] }
+  if rows.follow(credit) is some(listed) { return listed }
   (host, guest) = split(credit) else return [credit]
-  names.distinct(artists_of(Frozen.of(host)) + artists_of(Frozen.of(guest)))
+  names.distinct(artists_of(Frozen.of(host), rows) + artists_of(Frozen.of(guest), rows))
 }
 
 // A quick test, which most credits fail.

@@ -1,7 +1,9 @@
 import cli
 import io
+import system
 import ./audit { Limits, Verdict }
 import ./logs { Log }
+import ./name_list { NameList, Refusal }
 import ./report
 import ./windows { Limit }
 
@@ -11,18 +13,26 @@ import ./windows { Limit }
 // like 2027-01-06T14:05:00-05:00. Give all the logs in one run, to catch a breach that crosses
 // them.
 //
-// Exits with 0 if the logs are clean, 1 for a breach, 2 for a wrong command line, 3 if no breach
-// was found but something couldn't be checked, and 4 if the report couldn't be written.
+// A names list is CSV with the columns kind, name and counts as. An artist or album row says what a
+// name counts toward, and a shared row marks a title that several artists' albums have.
+//
+// Exits with 0 if the logs are clean, 1 for a breach, 2 for a wrong command line or names list, 3
+// if no breach was found but something couldn't be checked, and 4 if the report couldn't be
+// written.
 data Options {
-  artist_limit: Limit,  // the most plays of one artist that are allowed
-  album_limit: Limit,   // the most plays from one album that are allowed
+  artist_limit: Limit,    // the most plays of one artist that are allowed
+  album_limit: Limit,     // the most plays from one album that are allowed
+  names: List<cli.File>,  // the names list, given at most once
   files: LogFiles,
 }
 
 type LogFiles = List<cli.File> where it.size > 0
 
 Options is cli.Cli {
-  artist_limit as "--artist-limit N", album_limit as "--album-limit N", files as "LOG"
+  artist_limit as "--artist-limit N",
+  album_limit as "--album-limit N",
+  names as "--names FILE",
+  files as "LOG"
 }
 
 table exit_code(verdict: Verdict) -> u8 {
@@ -45,6 +55,20 @@ fn read_log(file: cli.File) -> Log {
   logs.parse(file.text(), contents)
 }
 
+// `files` has each use of --names, since otherwise the last would silently win.
+fn read_list(files: [cli.File]) -> NameList {
+  file = files.first() else return NameList.empty()
+  if files.size > 1 {
+    fail Refusal { line: none, message: "--names is given again, as {files[1].text()}" }
+  }
+
+  contents = io.read(file.path()) catch e {
+    fail Refusal { line: none, message: "it can't be read: {e.reason}" }
+  }
+
+  name_list.parse(contents)
+}
+
 spec fn were_read(files: [cli.File], all_logs: [Log]) -> Bool {
   all_logs.size == files.size and every at, file in files {
     any read_log(asked) returned log { identical(asked, file) and identical(log, all_logs[at]) }
@@ -52,12 +76,15 @@ spec fn were_read(files: [cli.File], all_logs: [Log]) -> Bool {
 }
 
 fn main() -> u8 {
-  // Every log on the command line is checked, against the limits given there.
-  claim before audit.check(all_logs, limits) {
+  // Every log on the command line is checked, against the limits and the list given there.
+  claim before audit.check(all_logs, list, limits) {
     any cli.read<Options>(_, _, _, _, _) returned options {
       limits.artist == options.artist_limit
         and limits.album == options.album_limit
         and were_read(options.files, all_logs)
+        and any read_list(files) returned given {
+          identical(files, options.names) and identical(given, list)
+        }
     }
   }
 
@@ -65,7 +92,7 @@ fn main() -> u8 {
   // - With --help, `cli.read` ends the program with 0, and checks nothing.
   claim audit.check.calls.size <= 1
   claim if result != 2 and result != 4 {
-    any audit.check(all_logs, _) returned outcome {
+    any audit.check(all_logs, _, _) returned outcome {
       io.printed() == report.render(all_logs, outcome).bytes
         and (result == 0) == (outcome.verdict is :clean)
         and (result == 1) == (outcome.verdict is :breached)
@@ -73,10 +100,16 @@ fn main() -> u8 {
     }
   }
 
-  claim if result == 2 { cli.read failed _ }
+  claim if result == 2 { cli.read failed _ or read_list failed _ }
   claim if result == 4 { io.write_stdout failed _ }
 
   options = cli.read<Options>("playcheck") catch e { return cli.report(e) }
+  list = read_list(options.names) catch refusal {
+    place = if refusal.line is some(number) { ":{number}" } else { "" }
+    reason = "{options.names[0].text()}{place}: {refusal.message}"
+    return io.report(2, "playcheck: {system.unquoted_line(reason)}")
+  }
+
   var all_logs = List<Log>()
   for at, file in options.files {
     invariant were_read(options.files[..at], all_logs)
@@ -85,7 +118,7 @@ fn main() -> u8 {
   }
 
   outcome =
-    audit.check(all_logs, Limits { artist: options.artist_limit, album: options.album_limit })
+    audit.check(all_logs, list, Limits { artist: options.artist_limit, album: options.album_limit })
   io.write_stdout(report.render(all_logs, outcome)) catch e {
     return io.report(4, "playcheck: the report is incomplete: {e}")
   }

@@ -1,6 +1,6 @@
 // These tests run the real main on a simulated machine.
 import server/scenarios { CommandResult, run_command, start_command, write_file }
-import ./helpers { csv_of }
+import ./helpers { csv_of, names_csv_of }
 
 const limits = "--artist-limit 2 --album-limit 1"
 
@@ -100,14 +100,24 @@ test "a report that can't be written exits with 4" with scenarios {
   })
 }
 
-// Runs the command on one or two logs, which it saves as a.csv and b.csv.
-fn run_on(contents: [Text], artist_limit: Int, album_limit: Int) -> CommandResult {
+// Runs the command on one or two logs, which it saves as a.csv and b.csv, and on any names list.
+fn run_on(
+  contents: [Text],
+  artist_limit: Int,
+  album_limit: Int,
+  list: Text? = none,
+) -> CommandResult {
   files = ["a.csv", "b.csv"][..contents.size]
   var outcome = CommandResult {}
   scenarios.run(main, autostart: false, () => {
     for at, file in files { write_file(file, contents[at]) }
-    outcome =
-      run_command("--artist-limit {artist_limit} --album-limit {album_limit} {files.join(" ")}")
+    var options = "--artist-limit {artist_limit} --album-limit {album_limit}"
+    if list is some(text) {
+      write_file("names.csv", text)
+      options += " --names names.csv"
+    }
+
+    outcome = run_command("{options} {files.join(" ")}")
   })
 
   outcome
@@ -430,4 +440,122 @@ test "a repeat is one play, however it's credited" with scenarios {
 
       """,
   }
+}
+
+test "a credit and each of its sides count as their rows say" with scenarios {
+  first = csv_of([
+    "Drive,PUFF DADDY and Faith Evans,No Way Out,I'll Be Missing You,2027-01-05T21:00:00-05:00",
+    "Drive,Puff Daddy feat. P. Diddy,Forever,Satisfy You,2027-01-05T22:00:00-05:00",
+    "Drive,Usher feat. P. Diddy,8701,I Need a Girl,2027-01-05T23:00:00-05:00",
+  ])
+
+  second = csv_of(["Late,Diddy,Forever,Satisfy You,2027-01-05T22:00:00-05:00"])
+
+  list = names_csv_of([
+    "artist,Puff Daddy & Faith Evans,Puff Daddy",
+    "artist,Puff Daddy & Faith Evans,Faith Evans",
+    "artist,Puff Daddy,Diddy",
+    "artist,P. Diddy,Diddy",
+  ])
+
+  expect run_on([first, second], artist_limit: 2, album_limit: 3, list: list) == CommandResult {
+    exit_code: 1,
+    stdout: """
+      Artist "Diddy" went over the limit of 2 in three hours:
+        Breach: 3 plays in 2h 00m 00s (#1 to #3)
+          #  Start                      Artist                      Title                Album       Show   Logged at
+          1  2027-01-05T21:00:00-05:00  PUFF DADDY and Faith Evans  I'll Be Missing You  No Way Out  Drive  a.csv:2
+          2  2027-01-05T22:00:00-05:00  Puff Daddy feat. P. Diddy   Satisfy You          Forever     Drive  a.csv:3, b.csv:2
+          3  2027-01-05T23:00:00-05:00  Usher feat. P. Diddy        I Need a Girl        8701        Drive  a.csv:4
+
+      Logs:
+        a.csv: 3 entries checked
+        b.csv: 1 entry checked
+
+      Result: 1 breach.
+
+      """,
+  }
+}
+
+test "a row whose names match keeps that name whole" with scenarios {
+  log = csv_of([
+    "Drive,10 Ft. Ganja Plant,Bush Rock,Bush Rock,2027-01-05T09:00:00-05:00",
+    "Drive,10 Ft. Ganja Plant feat. Prince Jazzbo,Presents,Recession,2027-01-05T10:00:00-05:00",
+    "Drive,Paul McCartney,McCartney,Junk,2027-01-05T12:00:00-05:00",
+    "Drive,Wings,Band on the Run,Jet,2027-01-05T14:00:00-05:00",
+    "Drive,Wings,Venus and Mars,Letting Go,2027-01-05T14:30:00-05:00",
+  ])
+
+  list = names_csv_of([
+    "artist,10 Ft. Ganja Plant,10 Ft. Ganja Plant",
+    "artist,Wings,Wings",
+    "artist,Wings,Paul McCartney",
+  ])
+
+  expect run_on([log], artist_limit: 1, album_limit: 3, list: list) == CommandResult {
+    exit_code: 1,
+    stdout: """
+      Artist "10 Ft. Ganja Plant" went over the limit of 1 in three hours:
+        Breach: 2 plays in 1h 00m 00s (#1 to #2)
+          #  Start                      Artist                                  Title      Album      Show   Logged at
+          1  2027-01-05T09:00:00-05:00  10 Ft. Ganja Plant                      Bush Rock  Bush Rock  Drive  a.csv:2
+          2  2027-01-05T10:00:00-05:00  10 Ft. Ganja Plant feat. Prince Jazzbo  Recession  Presents   Drive  a.csv:3
+
+      Artist "Paul McCartney" went over the limit of 1 in three hours:
+        Breach: 3 plays in 2h 30m 00s (#1 to #3)
+          #  Start                      Artist          Title       Album            Show   Logged at
+          1  2027-01-05T12:00:00-05:00  Paul McCartney  Junk        McCartney        Drive  a.csv:4
+          2  2027-01-05T14:00:00-05:00  Wings           Jet         Band on the Run  Drive  a.csv:5
+          3  2027-01-05T14:30:00-05:00  Wings           Letting Go  Venus and Mars   Drive  a.csv:6
+
+      Artist "Wings" went over the limit of 1 in three hours:
+        Breach: 2 plays in 0h 30m 00s (#1 to #2)
+          #  Start                      Artist  Title       Album            Show   Logged at
+          1  2027-01-05T14:00:00-05:00  Wings   Jet         Band on the Run  Drive  a.csv:5
+          2  2027-01-05T14:30:00-05:00  Wings   Letting Go  Venus and Mars   Drive  a.csv:6
+
+      Logs:
+        a.csv: 5 entries checked
+
+      Result: 3 breaches.
+
+      """,
+  }
+}
+
+test "a bad list exits with 2, says where, and has no verdict" with scenarios {
+  log = csv_of(["Drive,Queen,Jazz,Mustapha,2027-01-05T12:00:00-05:00"])
+  (list, reason) = each(
+    (
+      names_csv_of([
+        "artist,Puff Daddy,Diddy",
+        "artist,Diddy,P. Diddy",
+        "artist,P. Diddy,puff daddy",
+      ]),
+      `names.csv:2: the rows lead in a circle, from "Puff Daddy" back to itself`,
+    ),
+    (
+      names_csv_of(["artist,Puff Daddy,Diddy", "band,Wings,Paul McCartney"]),
+      `names.csv:3: the kind "band" isn't artist, album or shared`,
+    ),
+    ("", "names.csv: it's empty, without even a header"),
+  )
+
+  expect run_on([log], artist_limit: 4, album_limit: 3, list: list)
+    == CommandResult { exit_code: 2, stderr: "playcheck: {reason}\n" }
+}
+
+test "so does a list that's missing, or is one of two" with scenarios {
+  (options, reason) = each(
+    ("--names gone.csv", "gone.csv: it can't be read: no such file or folder"),
+    ("--names names.csv --names=names.csv", "names.csv: --names is given again, as names.csv"),
+  )
+
+  with_logs(() => {
+    write_file("names.csv", names_csv_of([]))
+    expect run_command("{limits} --names names.csv mon.csv") == run_command("{limits} mon.csv")
+    expect run_command("{limits} {options} mon.csv")
+      == CommandResult { exit_code: 2, stderr: "playcheck: {reason}\n" }
+  })
 }

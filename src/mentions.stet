@@ -1,6 +1,7 @@
 // Works out which artists and albums each entry counts toward.
 import ./credits
 import ./logs { Entry }
+import ./name_list { NameList }
 import ./names { Name }
 
 pub type Rule = artist | album
@@ -15,27 +16,41 @@ pub data Mention {
 // Mentions with the same key count toward the same limit.
 pub fn Mention.key(self) -> Text { @name.key }
 
-pub fn of_entry(entry: Frozen<Entry>, rule: Rule) -> List<Mention> {
-  given_artists(entry, rule, credits.artists_of(entry.artist))
+// Returns each album once, in the order of the rows. A blank title has none.
+fn albums_of(title: Frozen<Name>, list: NameList) -> List<Frozen<Name>> {
+  if title.key.is_empty() { return [] }
+  if list.albums.follow(title) is some(listed) { listed } else { [title] }
 }
 
-fn given_artists(entry: Frozen<Entry>, rule: Rule, artists: [Frozen<Name>]) -> List<Mention> {
+pub fn of_entry(entry: Frozen<Entry>, rule: Rule, list: NameList) -> List<Mention> {
+  given_artists(entry, credits.artists_of(entry.artist, list.artists), rule, list)
+}
+
+fn given_artists(
+  entry: Frozen<Entry>,
+  artists: [Frozen<Name>],
+  rule: Rule,
+  list: NameList,
+) -> List<Mention> {
   match rule {
     :artist => artists.map(name => Mention { entry, name, artist: name })
-    :album if entry.album.key.is_empty() => []
-    :album => [Mention { entry, name: entry.album, artist: artists.first() else entry.artist }]
+    :album => {
+      lead = artists.first() else entry.artist
+      albums_of(entry.album, list).map(name => Mention { entry, name, artist: lead })
+    }
   }
 }
 
-pub fn of_entries(entries: [Frozen<Entry>], rule: Rule) -> List<Mention> {
+pub fn of_entries(entries: [Frozen<Entry>], rule: Rule, list: NameList) -> List<Mention> {
   // Splitting is slow, and logs have the same credits over and over.
   var known = Map<Name, List<Frozen<Name>>>(), found = List<Mention>()
   for entry in entries {
     if credits.may_split(entry.artist) {
-      artists = known.get_or_insert_by(entry.artist, () => credits.artists_of(entry.artist))
-      found += given_artists(entry, rule, artists)
+      artists =
+        known.get_or_insert_by(entry.artist, () => credits.artists_of(entry.artist, list.artists))
+      found += given_artists(entry, artists, rule, list)
     } else {
-      found += of_entry(entry, rule)
+      found += of_entry(entry, rule, list)
     }
   }
 

@@ -1,8 +1,9 @@
 import ./helpers { log_of }
+import ./name_list { NameList }
 
 // Returns the lines on which each play is logged. The first row is line 2.
 fn lines_by_play(rows: [Str]) -> List<List<Int>> {
-  group = mentions.of_entries(log_of(rows).entries, :album)
+  group = mentions.of_entries(log_of(rows).entries, :album, NameList.empty())
   timeline(group).map(play => play.mentions.map(mention => mention.entry.line))
 }
 

@@ -1,7 +1,8 @@
 import ./helpers { log_of }
+import ./name_list { NameList }
 
 fn report_on(all_logs: [Log]) -> Text {
-  render(all_logs, audit.check(all_logs, audit.Limits { artist: 2, album: 1 }))
+  render(all_logs, audit.check(all_logs, NameList.empty(), audit.Limits { artist: 2, album: 1 }))
 }
 
 test "a clean log" {
