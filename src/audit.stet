@@ -2,7 +2,7 @@
 part proofs/audit
 
 import ./logs { Entry, Log }
-import ./mentions { Mention, Rule }
+import ./mentions { Mention, Rule, Subject }
 import ./name_list { NameList }
 import ./plays { Play }
 import ./windows { Breach, Limit }
@@ -14,7 +14,13 @@ spec fn Limits.under(self, rule: Rule) -> Int {
 }
 
 // All the plays of one artist or album that went over its limit. The breaches point into `plays`.
-pub data Finding { rule: Rule, key: Text, limit: Limit, plays: List<Play>, breaches: List<Breach> }
+pub data Finding {
+  rule: Rule,
+  subject: Subject,
+  limit: Limit,
+  plays: List<Play>,
+  breaches: List<Breach>,
+}
 
 // :incomplete means that no breach was found, but something couldn't be checked.
 pub type Verdict = clean | breached | incomplete
@@ -24,16 +30,18 @@ pub data Audit { findings: List<Finding>, verdict: Verdict }
 // The harm that the program is for: these entries are different plays of one artist or album in the
 // three hours from `opens`, and there are more of them than the limit. A half-filled copy of
 // another of its entries isn't a different play.
-data Excess { key: Text, opens: Moment, mentions: List<Mention> }
+data Excess { subject: Subject, opens: Moment, mentions: List<Mention> }
 
 spec fn Excess.occurs_in(self, logged: [Mention], limit: Int) -> Bool {
   @mentions.size > limit
     and @mentions.all_distinct(mention => plays.identify(mention))
     and every mention in @mentions {
       logged.has(mention)
-        and mention.key() == @key
+        and mention.subject() == @subject
         and windows.is_inside(mention.entry.start, @opens)
-        and not any other in logged { other.key() == @key and plays.is_copy_of(mention, other) }
+        and not any other in logged {
+          other.subject() == @subject and plays.is_copy_of(mention, other)
+        }
     }
 }
 
@@ -60,13 +68,13 @@ spec fn Finding.is_justified(self, logged: [Mention], rule: Rule, limit: Int) ->
   @rule == rule
     and @limit == limit
     and @breaches.size > 0
-    and @is_true_to(logged.filter(mention => mention.key() == @key))
+    and @is_true_to(logged.filter(mention => mention.subject() == @subject))
 }
 
-// `group` is all the entries that count toward `key`.
-fn check_name(key: Str, group: [Mention], rule: Rule, limit: Limit) -> Finding {
-  proved require every mention in group { mention.key() == key }
-  claim result.key == key and result.rule == rule and result.limit == limit
+// `group` is all the entries that count toward `subject`.
+fn check_subject(subject: Subject, group: [Mention], rule: Rule, limit: Limit) -> Finding {
+  proved require every mention in group { mention.subject() == subject }
+  claim result.subject == subject and result.rule == rule and result.limit == limit
   claim result.is_true_to(group)
   claim every excess: Excess {
     if excess.occurs_in(group, limit) { result.reports(excess) }
@@ -76,20 +84,20 @@ fn check_name(key: Str, group: [Mention], rule: Rule, limit: Limit) -> Finding {
 
   timeline = plays.timeline(group)
   breaches = windows.find_breaches(timeline.map(play => play.identity.start), limit)
-  Finding { rule, key, limit, plays: timeline, breaches }
+  Finding { rule, subject, limit, plays: timeline, breaches }
 }
 
 fn check_rule(logged: [Mention], rule: Rule, limit: Limit) -> List<Finding> {
   claim every finding in result { finding.is_justified(logged, rule, limit) }
-  claim result.all_distinct(finding => finding.key)
+  claim result.all_distinct(finding => finding.subject)
   claim every excess: Excess {
     if excess.occurs_in(logged, limit) {
       any finding in result { finding.reports(excess) }
     }
   }
 
-  groups = logged.group_by(mention => mention.key())
-  checked = groups.map((key, group) => check_name(key, group, rule, limit))
+  groups = logged.group_by(mention => mention.subject())
+  checked = groups.map((subject, group) => check_subject(subject, group, rule, limit))
   findings = checked.filter(finding => not finding.breaches.is_empty())
 
   prove every excess: Excess {
@@ -98,11 +106,13 @@ fn check_rule(logged: [Mention], rule: Rule, limit: Limit) -> List<Finding> {
     }
   } by {
     prove logged.has(excess.mentions[0])
-    prove groups.has(excess.key)
-    if groups.get(excess.key) is some(group) {
-      prove group == logged.filter(mention => mention.key() == excess.key)
+    prove groups.has(excess.subject)
+    if groups.get(excess.subject) is some(group) {
+      prove group == logged.filter(mention => mention.subject() == excess.subject)
       prove excess.occurs_in(group, limit)
-      prove any finding in checked { finding.key == excess.key and finding.reports(excess) }
+      prove any finding in checked {
+        finding.subject == excess.subject and finding.reports(excess)
+      }
     }
   }
 
@@ -128,7 +138,7 @@ pub fn check(all_logs: [Log], list: NameList, limits: Limits) -> Audit {
     )
   }
 
-  claim result.findings.all_distinct(finding => (finding.rule, finding.key))
+  claim result.findings.all_distinct(finding => (finding.rule, finding.subject))
 
   // An entry that couldn't be placed might complete a breach in any log, so none is called clean.
   claim (result.verdict is :clean)
@@ -158,10 +168,12 @@ pub proof fn copy_changes_no_play(
   half: Frozen<Entry>,
   list: NameList,
   rule: Rule,
-  key: Text,
+  subject: Subject,
 ) {
-  spec before = mentions.of_entries(logged, rule, list).filter(mention => mention.key() == key)
-  spec after = mentions.of_entries(relogged, rule, list).filter(mention => mention.key() == key)
+  spec before =
+    mentions.of_entries(logged, rule, list).filter(mention => mention.subject() == subject)
+  spec after =
+    mentions.of_entries(relogged, rule, list).filter(mention => mention.subject() == subject)
 
   require logged.has(full), mentions.is_half_filled(half, full)
   require every entry in logged { relogged.has(entry) }

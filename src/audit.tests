@@ -92,3 +92,17 @@ test "a counts as is never split" {
   expect breaches_in([log], ["artist,Duo,A ft B"]) == []
   expect breaches_in([log], ["artist,Duo,A ft B", "artist,A ft B,A"]) == ["artist: a b c"]
 }
+
+test "a shared title goes by the lead, and an entry with no artist has none" {
+  log = log_of([
+    "D,Duo,Hits,a,2027-01-06T14:00:00Z",
+    "D,B ft A,Hits,b,2027-01-06T14:05:00Z",
+    "D,A ft C,Hits,c,2027-01-06T14:10:00Z",
+    "D,,Hits,d,2027-01-06T14:15:00Z",
+    "D,,Hits,e,2027-01-06T14:20:00Z",
+  ])
+
+  expect breaches_in([log], ["shared,Hits,"]) == []
+  expect breaches_in([log], ["shared,Hits,", "artist,Duo,B", "artist,Duo,C"]) == ["album: a b"]
+  expect breaches_in([log], ["shared,Hits,", "album,Hits,Best"]) == ["album: a b c d e"]
+}

@@ -559,3 +559,51 @@ test "so does a list that's missing, or is one of two" with scenarios {
       == CommandResult { exit_code: 2, stderr: "playcheck: {reason}\n" }
   })
 }
+
+test "an album's rows are followed, and a shared title is one album for each lead" with scenarios {
+  log = csv_of([
+    "Drive,The Beatles,Abbey Road (Remastered),Something,2027-01-05T19:00:00-05:00",
+    "Drive,Beatles,Abbey Road,Because,2027-01-05T19:10:00-05:00",
+    "Drive,The Beatles feat. Billy Preston,abbey road,I Want You,2027-01-05T19:20:00-05:00",
+    "Drive,Queen feat. David Bowie,Greatest Hits (Deluxe),Under Pressure,2027-01-05T20:00:00-05:00",
+    "Drive,Journey,Greatest Hits,Lights,2027-01-05T20:10:00-05:00",
+    "Drive,Queen,Greatest Hits,Killer Queen,2027-01-05T20:20:00-05:00",
+    "Drive,Blondie,Greatest Hits,Atomic,2027-01-05T20:30:00-05:00",
+    "Drive,,Greatest Hits,Refugee,2027-01-05T20:40:00-05:00",
+    "Drive,Queen,Greatest Hits,Flash,2027-01-05T20:50:00-05:00",
+  ])
+
+  list = names_csv_of([
+    "album,Abbey Road (Remastered),Abbey Road",
+    "album,Greatest Hits (Deluxe),Greatest Hits",
+    "shared,Greatest Hits,",
+  ])
+
+  expect run_on([log], artist_limit: 4, album_limit: 2, list: list) == CommandResult {
+    exit_code: 1,
+    stdout: """
+      Album "Abbey Road" went over the limit of 2 in three hours:
+        Breach: 3 plays in 0h 20m 00s (#1 to #3)
+          #  Start                      Artist                           Title       Album                    Show   Logged at
+          1  2027-01-05T19:00:00-05:00  The Beatles                      Something   Abbey Road (Remastered)  Drive  a.csv:2
+          2  2027-01-05T19:10:00-05:00  Beatles                          Because     Abbey Road               Drive  a.csv:3
+          3  2027-01-05T19:20:00-05:00  The Beatles feat. Billy Preston  I Want You  abbey road               Drive  a.csv:4
+
+      Album "Greatest Hits" by "Queen" went over the limit of 2 in three hours:
+        Breach: 3 plays in 0h 50m 00s (#1 to #3)
+          #  Start                      Artist                   Title           Album                   Show   Logged at
+          1  2027-01-05T20:00:00-05:00  Queen feat. David Bowie  Under Pressure  Greatest Hits (Deluxe)  Drive  a.csv:5
+          2  2027-01-05T20:20:00-05:00  Queen                    Killer Queen    Greatest Hits           Drive  a.csv:7
+          3  2027-01-05T20:50:00-05:00  Queen                    Flash           Greatest Hits           Drive  a.csv:10
+
+      Couldn't be checked:
+        a.csv:9: the artist is blank
+
+      Logs:
+        a.csv: 9 entries checked, 1 problem
+
+      Result: 2 breaches, and 1 problem that may hide more.
+
+      """,
+  }
+}

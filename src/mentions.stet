@@ -9,12 +9,17 @@ pub type Rule = artist | album
 // An entry, as it counts toward one artist or album.
 pub data Mention {
   entry: Frozen<Entry>,
-  name: Frozen<Name>,    // the artist or album, spelled as this entry reaches it
+  name: Frozen<Name>,  // the artist or album, spelled as this entry reaches it
   artist: Frozen<Name>,  // that same artist, or for an album the entry's lead, which may be blank
+  is_shared: Bool = false,  // the album's title is a separate album for each lead
 }
 
-// Mentions with the same key count toward the same limit.
-pub fn Mention.key(self) -> Text { @name.key }
+// The keys that tell one artist or album from another. Only a shared title has a lead.
+pub data Subject { name: Text, lead: Text = "" }
+
+pub fn Mention.subject(self) -> Subject {
+  Subject { name: @name.key, lead: if @is_shared { @artist.key } else { "" } }
+}
 
 // Returns each album once, in the order of the rows. A blank title has none.
 fn albums_of(title: Frozen<Name>, list: NameList) -> List<Frozen<Name>> {
@@ -36,7 +41,9 @@ fn given_artists(
     :artist => artists.map(name => Mention { entry, name, artist: name })
     :album => {
       lead = artists.first() else entry.artist
-      albums_of(entry.album, list).map(name => Mention { entry, name, artist: lead })
+      albums_of(entry.album, list)
+        .filter(name => not (lead.key.is_empty() and list.shared.has(name.key)))
+        .map(name => Mention { entry, name, artist: lead, is_shared: list.shared.has(name.key) })
     }
   }
 }

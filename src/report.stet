@@ -171,6 +171,8 @@ fn Episode.describe(self) -> List<Text> {
   shown = listed[0].shown()
   subject = match @finding.rule {
     :artist => "Artist \"{printable(shown.name.written)}\""
+    :album if shown.is_shared =>
+      "Album \"{printable(shown.name.written)}\" by \"{printable(shown.artist.written)}\""
     :album => "Album \"{printable(shown.name.written)}\""
   }
 

@@ -96,3 +96,25 @@ test "a log's name and text can't forge the result" {
   expect text.lines().filter(line => line.starts_with("Result"))
     == ["Result: 2 breaches, and 1 problem that may hide more."]
 }
+
+test "a heading is spelled as its first play's shown entry reaches it" {
+  list = name_list.parse(helpers.names_csv_of([
+    "artist,Puff,DIDDY",
+    "album,Best,HITS",
+    "album,Hits,The Hits",
+    "shared,hits,",
+  ]))
+
+  log = log_of([
+    "D,diddy,hits,,2027-01-06T14:00:00Z",
+    "D,Puff ft Diddy [ft. mase],Best,a,2027-01-06T14:00:00Z",
+    "D,Diddy ft Mase,Hits,b,2027-01-06T14:05:00Z",
+  ])
+
+  text = render([log], audit.check([log], list, audit.Limits { artist: 1, album: 1 }))
+  expect text.lines().filter(line => line.contains("went over") or line.contains("differ")) == [
+    `Artist "DIDDY" went over the limit of 1 in three hours:`,
+    `Artist "mase" went over the limit of 1 in three hours:`,
+    `Album "The Hits" by "DIDDY" went over the limit of 1 in three hours:`,
+  ]
+}

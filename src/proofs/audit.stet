@@ -5,7 +5,7 @@ proof fn excess_is_reported(finding: Finding, group: [Mention], excess: Excess) 
   spec starts = finding.plays.map(play => play.identity.start)
 
   require plays.are_plays_of(finding.plays, group)
-  require every mention in group { mention.key() == finding.key }
+  require every mention in group { mention.subject() == finding.subject }
   require excess.occurs_in(group, finding.limit)
   require if windows.is_over_limit(starts, excess.opens, finding.limit) {
     any breach in finding.breaches { windows.covers(breach, starts, excess.opens) }
