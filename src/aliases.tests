@@ -58,9 +58,10 @@ fn walk(rows: [Row], from: Frozen<Name>, steps_left: Int) -> List<Frozen<Name>>?
 
 const spellings: List<Text> = ["a", "A", "b", "B", "c", "C", "d", "D", "e", "E", "f", "F"]
 type Pick = Int where 0 <= it < 12
+type Picks = List<(Pick, Pick)> where it.size <= 24  // There are too many paths in longer lists.
 
 // Most drawn lists have a circle, so half are turned to lead only forward.
-test "any rows end where a walk of every path does" (picks: List<(Pick, Pick)>, is_forward: Bool) {
+test "any rows end where a walk of every path does" (picks: Picks, is_forward: Bool) {
   rows = rows_of(picks.map(((from, to)) => {
     (first, second) = if is_forward and from > to { (to, from) } else { (from, to) }
     (spellings[first][..], spellings[second][..])

@@ -1,9 +1,9 @@
 // Compares the real command's report and exit code with a slow model of the spec, on generated
-// logs.
+// logs and names lists.
 import random
 import time
 import server/scenarios { run_command, write_file }
-import ./helpers { header }
+import ./helpers { header, names_csv_of }
 import ./main
 
 // The model knows a name by its number, and the program only sees its spelling.
@@ -14,6 +14,17 @@ table Artist | number: Int | written: Str {
   the_crosby | 2           | "\"The Crosby, Stills and Nash\""
   band       | 3           | "バンド"
   hand       | 4           | "ハンド"
+  duet       | 5           | "\"Björk feat. Crosby, Stills & Nash\""
+  loud_duet  | 5           | "\"THE BJORK FEAT. CROSBY, STILLS AND NASH\""
+  trio       | 6           | "\"Björk feat. Crosby, Stills & Nash [ft バンド]\""
+  guest_spot | 7           | "ハンド (featuring Bjork)"
+}
+
+table sides_of(credit: Int) -> (Int, Int)? {
+  5    => (1, 2)
+  6    => (5, 3)
+  7    => (4, 1)
+  else => none
 }
 
 table Album  | number: Int? | written: Str {
@@ -111,40 +122,123 @@ fn Row.album(self) -> Int? {
 
 fn Row.title(self) -> Int? { @track.title.number }
 
-fn Row.is_full(self) -> Bool { @artist() is not none and @title() is not none }
+// A row of the names list.
+type Listing = artist(Artist, Artist) | album(Album, Album) | shared(Album)
+
+// The model follows every path, which would take too long in hundreds of rows.
+type ShortList = List<Listing> where it.size <= 16
+
+fn Listing.csv(self) -> Text {
+  match self {
+    :artist(name, counts_as) => "artist,{name.written},{counts_as.written}"
+    :album(name, counts_as) => "Album,{name.written},{counts_as.written}"
+    :shared(name) => "SHARED,{name.written},"
+  }
+}
+
+// The rows of each kind by their names' numbers. A blank name is 0.
+data Numbered {
+  artists: List<(Int, Int)> = [],
+  albums: List<(Int, Int)> = [],
+  shared: List<Int> = [],
+}
+
+fn Numbered.of(list: [Listing]) -> Numbered {
+  var numbered = Numbered {}
+  for listing in list {
+    match listing {
+      :artist(name, counts_as) => numbered.artists.push((name.number, counts_as.number))
+      :album(name, counts_as) => numbered.albums.push((name.number else 0, counts_as.number else 0))
+      :shared(name) => numbered.shared.push(name.number else 0)
+    }
+  }
+
+  numbered
+}
+
+// Takes away the rows that lead nowhere further, until only those on or into a circle are left.
+fn has_circle(rows: [(Int, Int)]) -> Bool {
+  var left = rows.filter(((from, to)) => from != to)
+  for _ in rows {
+    left = left.filter(((_, to)) => left.any(((from, _)) => from == to))
+  }
+
+  not left.is_empty()
+}
+
+fn Numbered.is_refused(self) -> Bool {
+  @shared.has(0)
+    or @albums.any(((from, to)) => from == 0 or to == 0)
+    or has_circle(@artists)
+    or has_circle(@albums)
+}
+
+fn followed(name: Int, rows: [(Int, Int)]) -> List<Int> {
+  own = rows.filter(((from, _)) => from == name)
+  if own.is_empty() { return [name] }
+  own.flat_map(((_, to)) => if to == name { [name] } else { followed(to, rows) })
+}
+
+fn Numbered.artists_in(self, credit: Int) -> List<Int> {
+  if sides_of(credit) is some((host, guest)) and not @artists.any(((from, _)) => from == credit) {
+    return @artists_in(host) + @artists_in(guest)
+  }
+
+  followed(credit, @artists)
+}
+
+// A row among those of one artist or album. `artist` is the one that its repeats have to match.
+data Counted { row: Row, place: Text, artist: Int? }
+
+fn Counted.is_full(self) -> Bool { @artist is not none and @row.title() is not none }
 
 // The row isn't full, and whatever it does have matches a full one at the same moment.
-fn Row.repeats(self, other: Row) -> Bool {
+fn Counted.repeats(self, other: Counted) -> Bool {
   not @is_full()
     and other.is_full()
-    and @start == other.start
-    and (@artist() is none or @artist() == other.artist())
-    and (@title() is none or @title() == other.title())
+    and @row.start == other.row.start
+    and (@artist is none or @artist == other.artist)
+    and (@row.title() is none or @row.title() == other.row.title())
+}
+
+// Returns the rows of each artist, or of each album. Only a shared title's key has a lead in it.
+fn groups_of(rows: [Row], places: [Text], list: Numbered, rule: Str) -> List<List<Counted>> {
+  var groups = Map<(Int, Int), List<Counted>>()
+  for at, row in rows {
+    artists: List<Int> = if row.artist() is some(credit) { list.artists_in(credit) } else { [] }
+    lead = artists.get(0)
+    if rule == "Artist" {
+      for artist in Set.of(artists) {
+        groups.get_or_insert((artist, 0), []).push(Counted { row, place: places[at], artist })
+      }
+    } else if row.album() is some(title) {
+      for album in Set.of(followed(title, list.albums)) {
+        owner = if list.shared.has(album) { lead else continue } else { 0 }
+        groups.get_or_insert((album, owner), [])
+          .push(Counted { row, place: places[at], artist: lead })
+      }
+    }
+  }
+
+  groups.values()
 }
 
 // Tries every window for every name, and keeps those that aren't part of a fuller one.
-fn expected_breaches(rows: [Row], places: [Text], rule: Str, limit: Int) -> List<Described> {
+fn expected_breaches(groups: [List<Counted>], rule: Str, limit: Int) -> List<Described> {
   var breaches = List<Described>()
-  for number in 1..=4 {
-    var named = List<(Row, Text)>()
-    for at, row in rows {
-      if (if rule == "Artist" { row.artist() } else { row.album() }) == number {
-        named.push((row, places[at]))
-      }
-    }
-
+  for named in groups {
     // What a window holds only changes as one of its edges passes a play.
     var over = List<Described>()
-    for (edge, _) in named {
-      for opens in [edge.start - window, edge.start - window + 1, edge.start, edge.start + 1] {
-        inside = named.filter(((row, _)) => opens <= row.start < opens + window)
-        counted = inside.filter(((row, _)) => not inside.any(((other, _)) => row.repeats(other)))
+    for edge in named.map(each => each.row.start) {
+      for opens in [edge - window, edge - window + 1, edge, edge + 1] {
+        inside = named.filter(each => opens <= each.row.start < opens + window)
+        counted = inside.filter(each => not inside.any(other => each.repeats(other)))
         played =
-          Set.of(counted.map(((row, _)) => (row.start, row.artist() else 0, row.title() else 0)))
+          Set.of(counted.map(each => (each.row.start, each.artist else 0, each.row.title() else 0)))
         if played.size <= limit { continue }
-        starts = inside.map(((row, _)) => row.start).sorted()
+        starts = inside.map(each => each.row.start).sorted()
         seconds = (starts[starts.size - 1] - starts[0]) / second
-        over.push_unique((rule, played.size, seconds, inside.map(((_, place)) => place).sorted()))
+        over.push_unique((rule, played.size, seconds, inside.map(each => each.place).sorted()))
       }
     }
 
@@ -188,7 +282,7 @@ fn reported_problems(text: Str) -> List<Text> {
     .sorted()
 }
 
-fn expect_agreement(rows: [Row], artist_limit: Int, album_limit: Int) {
+fn expect_agreement(rows: [Row], artist_limit: Int, album_limit: Int, list: [Listing] = []) {
   var files: List<List<List<u8>>> = [[copy header.bytes], [copy header.bytes]]
   var places = List<Text>(), problems = List<Text>()
   for row in rows {
@@ -200,13 +294,28 @@ fn expect_agreement(rows: [Row], artist_limit: Int, album_limit: Int) {
     if row.damage is not none or row.is_stand_in() { problems.push(place) }
   }
 
-  breaches = expected_breaches(rows, places, "Artist", artist_limit)
-    + expected_breaches(rows, places, "Album", album_limit)
-  exit_code = if not breaches.is_empty() { 1 } else if not problems.is_empty() { 3 } else { 0 }
-
   scenarios.run(main.main, autostart: false, () => {
     for file, lines in files { write_file("{file}.csv", lines.flatten()) }
-    outcome = run_command("--artist-limit {artist_limit} --album-limit {album_limit} 0.csv 1.csv")
+    written = list.map(listing => listing.csv())
+    write_file("names.csv", names_csv_of(written.map(line => line[..])))
+    options = if list.is_empty() { "" } else { "--names names.csv " }
+    outcome =
+      run_command("{options}--artist-limit {artist_limit} --album-limit {album_limit} 0.csv 1.csv")
+
+    numbered = Numbered.of(list)
+    if numbered.is_refused() {
+      expect outcome.exit_code == 2
+        and outcome.stdout == ""
+        and outcome.stderr.contains("names.csv:")
+      return
+    }
+
+    breaches = expected_breaches(
+      groups_of(rows, places, numbered, "Artist"),
+      "Artist",
+      artist_limit,
+    ) + expected_breaches(groups_of(rows, places, numbered, "Album"), "Album", album_limit)
+    exit_code = if not breaches.is_empty() { 1 } else if not problems.is_empty() { 3 } else { 0 }
     expect reported_breaches(outcome.stdout) == breaches.sorted()
     expect reported_problems(outcome.stdout) == problems.sorted()
     expect outcome.stdout.contains("clean") == (exit_code == 0)
@@ -236,6 +345,30 @@ test "and when many entries share a moment, and some are half filled" (
   })
 
   expect_agreement(rows, artist, album)
+}
+
+// Most drawn lists have a flaw, so this leaves out the rows that would make one.
+fn without_flaws(list: [Listing]) -> List<Listing> {
+  var kept = List<Listing>()
+  for listing in list {
+    if not Numbered.of(kept + [listing]).is_refused() { kept.push(listing) }
+  }
+
+  kept
+}
+
+test "and with any names list" (
+  played: List<(Track, Small, Bool)>,
+  list: ShortList,
+  is_mended: Bool,
+  artist: Small,
+  album: Small,
+) with scenarios {
+  rows = played.map(((track, slot, has_artist)) => {
+    Row { track, start: slot * 2 * step, damage: if has_artist { none } else { :no_artist } }
+  })
+
+  expect_agreement(rows, artist, album, if is_mended { without_flaws(list) } else { list })
 }
 
 // Each of these looks like the first day to code that drops part of a date. On the last days of
@@ -272,7 +405,8 @@ test "and on other days, just off the grid, and among bad rows" (
 }
 
 // Generated lists are short, so this makes a station's week, with starts at any microsecond.
-test "and over a week of logs" (seed: u32, artist: Small, album: Small) with scenarios {
+test "and over a week of logs" (seed: u32, list: ShortList, artist: Small, album: Small)
+    with scenarios {
   var rng = random.new(seed), rows = List<Row>()
   for _ in 0..200 {
     track = Track {
@@ -301,5 +435,5 @@ test "and over a week of logs" (seed: u32, artist: Small, album: Small) with sce
     }
   }
 
-  expect_agreement(rows, artist, album)
+  expect_agreement(rows, artist, album, without_flaws(list))
 }
