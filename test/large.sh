@@ -42,3 +42,36 @@ code=0
 "$PROGRAM" --artist-limit 100000 --album-limit 100000 half.csv full.csv > out || code=$?
 [ "$code" = 3 ]
 grep -q '^Result: incomplete. No breach was found, but 100,000 problems' out
+
+# Each list has 10,000 rows. In the first, every artist and album is the start of one long chain.
+awk 'BEGIN {
+  print "kind,name,counts as"
+  for (n = 0; n < 5000; n++) printf "artist,Artist %d,Artist %d\nalbum,Album %d,Album %d\n", n, n + 1, n, n + 1
+}' > chain.csv
+make_log 300000 180 5000 | sed 's/,Album/ feat. Guest,Album/' > guests.csv
+"$PROGRAM" --artist-limit 60 --album-limit 60 --names chain.csv guests.csv > out
+grep -q '^Result: clean' out
+code=0
+"$PROGRAM" --artist-limit 60 --album-limit 59 --names chain.csv guests.csv > out || code=$?
+[ "$code" = 1 ]
+grep -q '^Album "Album 5000" went over' out
+grep -q '^Result: 299,941 breaches' out
+
+# One more row closes the chain.
+echo 'artist,Artist 5000,Artist 0' >> chain.csv
+code=0
+"$PROGRAM" --artist-limit 2 --album-limit 2 --names chain.csv years.csv > out 2> err || code=$?
+[ "$code" = 2 ]
+[ ! -s out ]
+grep -q 'chain.csv:2: the rows lead in a circle' err
+
+# In the second, the paths fork and meet 2,500 times, so they can't be followed one by one.
+awk 'BEGIN {
+  print "kind,name,counts as"
+  for (n = 0; n < 5000; n++) {
+    printf "artist,Artist %d,Side %d\n", n / 2, n
+    printf "artist,Side %d,Artist %d\n", n, n / 2 + 1
+  }
+}' > forks.csv
+"$PROGRAM" --artist-limit 60 --album-limit 2 --names forks.csv years.csv > out
+grep -q '^Result: clean' out
