@@ -97,8 +97,12 @@ fn check_rule(logged: [Mention], rule: Rule, limit: Limit) -> List<Finding> {
   }
 
   groups = logged.group_by(mention => mention.subject())
-  checked = groups.map((subject, group) => check_subject(subject, group, rule, limit))
-  findings = checked.filter(finding => not finding.breaches.is_empty())
+
+  // Most have no breach, and dropping their plays at once saves time and memory.
+  findings = groups.filter_map((subject, group) => {
+    finding = check_subject(subject, group, rule, limit)
+    if finding.breaches.is_empty() { none } else { finding }
+  })
 
   prove every excess: Excess {
     if excess.occurs_in(logged, limit) {
@@ -110,7 +114,7 @@ fn check_rule(logged: [Mention], rule: Rule, limit: Limit) -> List<Finding> {
     if groups.get(excess.subject) is some(group) {
       prove group == logged.filter(mention => mention.subject() == excess.subject)
       prove excess.occurs_in(group, limit)
-      prove any finding in checked {
+      prove any finding in findings {
         finding.subject == excess.subject and finding.reports(excess)
       }
     }

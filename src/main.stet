@@ -22,7 +22,7 @@ import ./windows { Limit }
 data Options {
   artist_limit: Limit,    // the most plays of one artist that are allowed
   album_limit: Limit,     // the most plays from one album that are allowed
-  names: List<cli.File>,  // the names list, given at most once
+  names: List<cli.File>,  // the names list; a second one is refused
   files: LogFiles,
 }
 

@@ -127,10 +127,11 @@ pub fn timeline(group: [Mention]) -> List<Play> {
   }
 
   originals = find_originals(group)
-  found = group_plays(group, originals)
+  var found = group_plays(group, originals)
   prove every play in found {
     play.mentions == group.filter(mention => play_of(mention, group) == play.identity)
   }
 
-  found.sorted_by(play => play.identity.start)
+  found.sort_by(play => play.identity.start)
+  found
 }
