@@ -99,10 +99,24 @@ fn check_rule(logged: [Mention], rule: Rule, limit: Limit) -> List<Finding> {
   groups = logged.group_by(mention => mention.subject())
 
   // Most have no breach, and dropping their plays at once saves time and memory.
-  findings = groups.filter_map((subject, group) => {
+  var findings = List<Finding>()
+  for subject, group in groups {
+    invariant every finding in findings {
+      finding.is_justified(logged, rule, limit) and not _rest.has(finding.subject)
+    }
+
+    invariant findings.all_distinct(finding => finding.subject)
+    invariant every done, its_group in groups {
+      _rest.has(done) or every excess: Excess {
+        if excess.occurs_in(its_group, limit) {
+          any finding in findings { finding.reports(excess) }
+        }
+      }
+    }
+
     finding = check_subject(subject, group, rule, limit)
-    if finding.breaches.is_empty() { none } else { finding }
-  })
+    if not finding.breaches.is_empty() { findings.push(finding) }
+  }
 
   prove every excess: Excess {
     if excess.occurs_in(logged, limit) {
@@ -114,9 +128,6 @@ fn check_rule(logged: [Mention], rule: Rule, limit: Limit) -> List<Finding> {
     if groups.get(excess.subject) is some(group) {
       prove group == logged.filter(mention => mention.subject() == excess.subject)
       prove excess.occurs_in(group, limit)
-      prove any finding in findings {
-        finding.subject == excess.subject and finding.reports(excess)
-      }
     }
   }
 
@@ -173,13 +184,17 @@ pub proof fn copy_changes_no_play(
   list: NameList,
   rule: Rule,
   subject: Subject,
+  before: [Mention],
+  after: [Mention],
 ) {
-  spec before =
-    mentions.of_entries(logged, rule, list).filter(mention => mention.subject() == subject)
-  spec after =
-    mentions.of_entries(relogged, rule, list).filter(mention => mention.subject() == subject)
+  spec all_before = mentions.of_entries(logged, rule, list)
+  spec all_after = mentions.of_entries(relogged, rule, list)
 
-  require logged.has(full), mentions.is_half_filled(half, full)
+  require mentions.of_entries(logged, rule, list) returns _
+  require mentions.of_entries(relogged, rule, list) returns _
+  require before == all_before.filter(mention => mention.subject() == subject)
+  require after == all_after.filter(mention => mention.subject() == subject)
+  require logged.has(full), mentions.is_half_filled(half, full, list)
   require every entry in logged { relogged.has(entry) }
   require every entry in relogged { logged.has(entry) or entry == half }
 
@@ -191,6 +206,6 @@ pub proof fn copy_changes_no_play(
     any other in plays.timeline(before) { other.identity == play.identity }
   }
 
-  plays.plays_follow_originals(before, after)
-  plays.plays_follow_originals(after, before)
+  only_copies_are_added(logged, relogged, full, half, list, rule, all_before, all_after)
+  plays.copies_change_no_play(before, after)
 }

@@ -5,10 +5,32 @@ import ./names { Name }
 
 // Returns each artist once, in the credit's order and then the rows'. A blank credit has none.
 pub fn artists_of(credit: Frozen<Name>, rows: Aliases) -> List<Frozen<Name>> {
+  claim names.are_distinct(result)
+  claim if credit.key.size == 0 { result.size == 0 }
+  claim every artist: Text {
+    names.has_key(result, artist)
+      == if credit.key.size == 0 {
+        false
+      } else if rows.has_rows(credit.key) {
+        rows.leads(credit.key, artist)
+      } else if split(credit) is some((host, guest)) {
+        names.has_key(artists_of(Frozen.of(host), rows), artist)
+          or names.has_key(artists_of(Frozen.of(guest), rows), artist)
+      } else {
+        credit.key == artist
+      }
+  }
+
   if credit.key.is_empty() { return [] }
   if rows.follow(credit) is some(listed) { return listed }
   (host, guest) = split(credit) else return [credit]
   names.distinct(artists_of(Frozen.of(host), rows) + artists_of(Frozen.of(guest), rows))
+}
+
+// The credits match, and have the same artists and the same lead.
+pub spec fn match_under(one: Frozen<Name>, other: Frozen<Name>, rows: Aliases) -> Bool {
+  one.key == other.key
+    and artists_of(one, rows).map(name => name.key) == artists_of(other, rows).map(name => name.key)
 }
 
 // A quick test, which most credits fail.

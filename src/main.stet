@@ -57,6 +57,13 @@ fn read_log(file: cli.File) -> Log {
 
 // `files` has each use of --names, since otherwise the last would silently win.
 fn read_list(files: [cli.File]) -> NameList {
+  claim if succeeds and files.size == 0 { result == NameList.empty() }
+  claim if succeeds and files.size > 0 {
+    files.size == 1 and any io.read(path, _) returned contents {
+      path == files[0].path() and name_list.parse(contents) returns list and identical(result, list)
+    }
+  }
+
   file = files.first() else return NameList.empty()
   if files.size > 1 {
     fail Refusal { line: none, message: "--names is given again, as {files[1].text()}" }
@@ -99,6 +106,9 @@ fn main() -> u8 {
         and (result == 3) == (outcome.verdict is :incomplete)
     }
   }
+
+  // A list that's refused gives no verdict.
+  claim if read_list failed _ { result == 2 and io.write_stdout never called }
 
   claim if result == 2 { cli.read failed _ or read_list failed _ }
   claim if result == 4 { io.write_stdout failed _ }

@@ -1,8 +1,11 @@
 // Works out which artists and albums each entry counts toward.
+part proofs/mentions
+
 import ./credits
 import ./logs { Entry }
 import ./name_list { NameList }
 import ./names { Name }
+import ./plays
 
 pub type Rule = artist | album
 
@@ -21,22 +24,75 @@ pub fn Mention.subject(self) -> Subject {
   Subject { name: @name.key, lead: if @is_shared { @artist.key } else { "" } }
 }
 
+spec fn lead_of(entry: Entry, artists: [Frozen<Name>]) -> Text {
+  if artists.first() is some(lead) { lead.key } else { entry.artist.key }
+}
+
+// `artists` are those of the entry's credit.
+spec fn leads_to(
+  entry: Entry,
+  artists: [Frozen<Name>],
+  rule: Rule,
+  list: NameList,
+  subject: Subject,
+) -> Bool {
+  if rule is :artist {
+    return names.has_key(artists, subject.name) and subject.lead.size == 0
+  }
+
+  is_its_title = if list.albums.has_rows(entry.album.key) {
+    list.albums.leads(entry.album.key, subject.name)
+  } else {
+    entry.album.key == subject.name
+  }
+
+  entry.album.key.size > 0
+    and is_its_title
+    and if list.shared.has(subject.name) {
+      subject.lead.size > 0 and subject.lead == lead_of(entry, artists)
+    } else {
+      subject.lead.size == 0
+    }
+}
+
+// The entry counts exactly once toward each artist or album that it leads to, and toward no other.
+spec fn are_mentions_of(
+  found: [Mention],
+  entry: Frozen<Entry>,
+  artists: [Frozen<Name>],
+  rule: Rule,
+  list: NameList,
+) -> Bool {
+  found.all_distinct(mention => mention.subject())
+    and (every subject: Subject {
+      if leads_to(entry, artists, rule, list, subject) {
+        any mention in found { mention.subject() == subject }
+      }
+    })
+    and every mention in found {
+      mention.entry == entry
+        and leads_to(entry, artists, rule, list, mention.subject())
+        and mention.artist.key
+          == if rule is :artist { mention.name.key } else { lead_of(entry, artists) }
+    }
+}
+
 // Returns each album once, in the order of the rows. A blank title has none.
 fn albums_of(title: Frozen<Name>, list: NameList) -> List<Frozen<Name>> {
   if title.key.is_empty() { return [] }
   if list.albums.follow(title) is some(listed) { listed } else { [title] }
 }
 
-pub fn of_entry(entry: Frozen<Entry>, rule: Rule, list: NameList) -> List<Mention> {
-  given_artists(entry, credits.artists_of(entry.artist, list.artists), rule, list)
-}
-
-fn given_artists(
+// `artists` are those of the entry's credit.
+fn of_entry(
   entry: Frozen<Entry>,
   artists: [Frozen<Name>],
   rule: Rule,
   list: NameList,
 ) -> List<Mention> {
+  proved require names.are_distinct(artists)
+  claim are_mentions_of(result, entry, artists, rule, list)
+
   match rule {
     :artist => artists.map(name => Mention { entry, name, artist: name })
     :album => {
@@ -48,28 +104,49 @@ fn given_artists(
   }
 }
 
+// What `of_entries` finds for one entry, without its cache.
+pub spec fn own_mentions(entry: Frozen<Entry>, rule: Rule, list: NameList) -> List<Mention> {
+  of_entry(entry, credits.artists_of(entry.artist, list.artists), rule, list)
+}
+
+pub spec fn was_followed(entry: Frozen<Entry>, rule: Rule, list: NameList) -> Bool {
+  credits.artists_of(entry.artist, list.artists) returns _
+    and of_entry(entry, credits.artists_of(entry.artist, list.artists), rule, list) returns _
+}
+
 pub fn of_entries(entries: [Frozen<Entry>], rule: Rule, list: NameList) -> List<Mention> {
+  claim every entry in entries { was_followed(entry, rule, list) }
+  claim result == entries.flat_map(entry => own_mentions(entry, rule, list))
+
   // Splitting is slow, and logs have the same credits over and over.
-  var known = Map<Name, List<Frozen<Name>>>(), found = List<Mention>()
-  for entry in entries {
-    if credits.may_split(entry.artist) {
-      artists =
-        known.get_or_insert_by(entry.artist, () => credits.artists_of(entry.artist, list.artists))
-      found += given_artists(entry, artists, rule, list)
-    } else {
-      found += of_entry(entry, rule, list)
+  var known = Map<Frozen<Name>, List<Frozen<Name>>>(), found = List<Mention>()
+  for at, entry in entries {
+    invariant every credit, artists in known {
+      credits.artists_of(credit, list.artists) returns _
+        and artists == credits.artists_of(credit, list.artists)
     }
+
+    invariant every each in entries[..at] { was_followed(each, rule, list) }
+    invariant found == entries[..at].flat_map(each => own_mentions(each, rule, list))
+
+    artists = if credits.may_split(entry.artist) {
+      known.get_or_insert_by(entry.artist, () => credits.artists_of(entry.artist, list.artists))
+    } else {
+      credits.artists_of(entry.artist, list.artists)
+    }
+
+    found += of_entry(entry, artists, rule, list)
   }
 
   found
 }
 
 // The entry is the full one with its artist, its title or both left blank.
-pub spec fn is_half_filled(entry: Entry, full: Entry) -> Bool {
+pub spec fn is_half_filled(entry: Entry, full: Entry, list: NameList) -> Bool {
   full.artist.key.size > 0
     and full.title.key.size > 0
     and (entry.artist.key.size == 0 or entry.title.key.size == 0)
-    and (entry.artist.key.size == 0 or entry.artist == full.artist)
+    and (entry.artist.key.size == 0 or credits.match_under(entry.artist, full.artist, list.artists))
     and (entry.title.key.size == 0 or entry.title.key == full.title.key)
     and entry.album.key == full.album.key
     and entry.start == full.start

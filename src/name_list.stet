@@ -1,7 +1,7 @@
 // Reads the names list: CSV like a log's, whose rows say what a name counts as.
 import ./aliases { Aliases, Row }
 import ./names { Name }
-import ./sheets { Flaw, find_column, split_cells }
+import ./sheets { Flaw, cell_under, column_of, find_column, split_cells }
 
 // `shared` has the keys of the titles that are a separate album for each lead.
 pub data NameList { artists: Aliases, albums: Aliases, shared: Set<Text> }
@@ -15,6 +15,57 @@ data Listed { kind: Kind, row: Row }
 
 // Where each column is in the header, and so in a row.
 type Columns { header: List<Text>, kind: Size, name: Size, counts_as: Size }
+  claim column_of(@header, "kind") == @kind and column_of(@header, "name") == @name
+  claim column_of(@header, "counts as") == @counts_as
+
+spec fn is_header(line: [u8], cells: [Text]) -> Bool {
+  sheets.has_one_column(cells, "kind")
+    and sheets.has_one_column(cells, "name")
+    and sheets.has_one_column(cells, "counts as")
+    and not sheets.has_time_of_day(line)
+    and not may_hold_a_row(cells)
+}
+
+spec fn is_good_row(header: [Text], cells: [Text]) -> Bool {
+  cells.size == header.size
+    and cell_under(header, cells, "kind") is some(kind)
+    and cell_under(header, cells, "name") is some(name)
+    and cell_under(header, cells, "counts as") is some(counts_as)
+    and names.key(name).size > 0
+    and if names.key(counts_as).size > 0 {
+      kind.lower_ascii() == "artist" or kind.lower_ascii() == "album"
+    } else {
+      kind.lower_ascii() == "shared"
+    }
+}
+
+spec fn Listed.records(self, header: [Text], cells: [Text]) -> Bool {
+  cell_under(header, cells, "kind") is some(kind)
+    and kind.lower_ascii() == @kind.name
+    and @row.name.is_from(cell_under(header, cells, "name"))
+    and @row.counts_as.is_from(cell_under(header, cells, "counts as"))
+}
+
+// Each line at the positions `from..to` is blank or good. Each good one is listed, and nothing
+// else.
+spec fn are_rows_of(
+  listed: [Listed],
+  header: [Text],
+  lines: [List<u8>],
+  from: Int,
+  to: Int,
+) -> Bool {
+  0 <= from <= to <= lines.size
+    and (every at in from..to {
+      sheets.is_blank(lines[at]) or any each in listed { each.row.line == at + 1 }
+    })
+    and every each in listed {
+      from < each.row.line <= to
+        and split_cells(lines[each.row.line - 1]) returns cells
+        and is_good_row(header, cells)
+        and each.records(header, cells)
+    }
+}
 
 pub fn NameList.empty() -> NameList {
   NameList { artists: Aliases.empty(), albums: Aliases.empty(), shared: Set() }
@@ -22,6 +73,19 @@ pub fn NameList.empty() -> NameList {
 
 // Unlike a log, a list is refused at its first flaw, since any row may change the verdict.
 pub fn parse(contents: [u8]) -> NameList {
+  claim if succeeds {
+    read_rows(contents) returns listed
+      and result.artists.obeys(rows_of(listed, :artist))
+      and result.albums.obeys(rows_of(listed, :album))
+      and (every title: Text {
+        result.shared.has(title) == any row in rows_of(listed, :shared) { row.name.key == title }
+      })
+      and every path: List<Row> {
+        not aliases.is_circle(path, rows_of(listed, :artist))
+          and not aliases.is_circle(path, rows_of(listed, :album))
+      }
+  }
+
   listed = read_rows(contents)
   NameList {
     artists: follow(rows_of(listed, :artist)),
@@ -31,10 +95,20 @@ pub fn parse(contents: [u8]) -> NameList {
 }
 
 fn rows_of(listed: [Listed], kind: Kind) -> List<Row> {
+  claim every each in listed {
+    if each.kind == kind { result.has(each.row) }
+  }
+
+  claim every row in result {
+    any each in listed { each.kind == kind and each.row == row }
+  }
+
   listed.filter(each => each.kind == kind).map(each => each.row)
 }
 
 fn follow(rows: [Row]) -> Aliases {
+  proved require every row in rows { row.counts_as.key.size > 0 }
+
   Aliases.of(rows) catch circle {
     message = "the rows lead in a circle, from \"{circle.row.name.written}\" back to itself"
     fail Refusal { line: circle.row.line, message }
@@ -42,7 +116,22 @@ fn follow(rows: [Row]) -> Aliases {
 }
 
 fn read_rows(contents: [u8]) -> List<Listed> {
+  spec written = sheets.lines_of(contents)
+
+  // No row is skipped, changed or made up.
+  claim if succeeds {
+    written.find_where(line => not sheets.is_blank(line)) is some(top)
+      and split_cells(written[top]) returns header
+      and is_header(written[top], header)
+      and are_rows_of(result, header, written, top + 1, written.size)
+  }
+
+  claim if succeeds {
+    every each in result { each.kind is :shared or each.row.counts_as.key.size > 0 }
+  }
+
   lines = (contents.strip_prefix("\u{feff}") else contents).split('\n').list()
+  prove lines == written
   first = lines.find_where(line => not sheets.is_skipped(line))
     else fail Refusal { line: none, message: "it's empty, without even a header" }
   columns = read_header(lines[first]) catch flaw {
@@ -51,6 +140,8 @@ fn read_rows(contents: [u8]) -> List<Listed> {
 
   var listed = List<Listed>()
   for at in first + 1..lines.size {
+    invariant are_rows_of(listed, columns.header, written, first + 1, at)
+
     if sheets.is_skipped(lines[at]) { continue }
     row = read_row(at + 1, split_cells(lines[at]), columns) catch flaw {
       fail Refusal { line: at + 1, message: flaw.message }
@@ -63,6 +154,10 @@ fn read_rows(contents: [u8]) -> List<Listed> {
 }
 
 fn read_header(line: [u8]) -> Columns {
+  claim if succeeds {
+    split_cells(line) returns cells and result.header == cells and is_header(line, cells)
+  }
+
   header = split_cells(line)
   columns = Columns {
     header,
@@ -88,6 +183,11 @@ fn may_hold_a_row(header: [Text]) -> Bool {
 }
 
 fn read_row(line: Int, cells: [Text], columns: Columns) -> Listed {
+  claim succeeds == is_good_row(columns.header, cells)
+  claim if succeeds {
+    result.row.line == line and result.records(columns.header, cells)
+  }
+
   sheets.check_width(cells, columns.header)
   kind = Kind.from_name(cells[columns.kind].lower_ascii())
     else fail Flaw { message: "the kind \"{cells[columns.kind]}\" isn't artist, album or shared" }

@@ -8,10 +8,30 @@ pub spec fn Name.is_from(self, cell: Text?) -> Bool { cell == @written and @key 
 
 pub fn Name.new(written: Str) -> Name { Name { written, key: key(written) } }
 
+pub spec fn has_key(all_names: [Frozen<Name>], wanted: Text) -> Bool {
+  any name in all_names { name.key == wanted }
+}
+
+// None is blank, and no two match.
+pub spec fn are_distinct(all_names: [Frozen<Name>]) -> Bool {
+  all_names.all_distinct(name => name.key) and every name in all_names { name.key.size > 0 }
+}
+
 // Keeps the first spelling of each name.
 pub fn distinct(all_names: [Frozen<Name>]) -> List<Frozen<Name>> {
+  claim result.all_distinct(name => name.key)
+  claim every name in result { all_names.has(name) }
+  claim every name in all_names { has_key(result, name.key) }
+  claim result.first() == all_names.first()
+
   var seen = Set<Text>(), kept = List<Frozen<Name>>()
-  for name in all_names {
+  for at, name in all_names {
+    invariant every wanted: Text { seen.has(wanted) == has_key(kept, wanted) }
+    invariant kept.all_distinct(each => each.key)
+    invariant every each in kept { all_names.has(each) }
+    invariant every each in all_names[..at] { has_key(kept, each.key) }
+    invariant kept.first() == all_names[..at].first()
+
     if seen.add(name.key) { kept.push(name) }
   }
 

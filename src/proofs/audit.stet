@@ -1,4 +1,5 @@
-// Why too many entries in a window always show up as a breach.
+// Why too many entries in a window always show up as a breach, and a half-filled copy never
+// changes one.
 part of audit
 
 proof fn excess_is_reported(finding: Finding, group: [Mention], excess: Excess) {
@@ -23,4 +24,49 @@ proof fn excess_is_reported(finding: Finding, group: [Mention], excess: Excess) 
   }
 
   pigeonhole(excess.mentions, mention => plays.identify(mention), identities)
+}
+
+spec fn adds_only_copies(all_before: [Mention], all_after: [Mention]) -> Bool {
+  (every mention in all_before { all_after.has(mention) }) and every mention in all_after {
+    all_before.has(mention) or any other in all_before {
+      other.subject() == mention.subject() and plays.is_copy_of(mention, other)
+    }
+  }
+}
+
+proof fn only_copies_are_added(
+  logged: [Frozen<Entry>],
+  relogged: [Frozen<Entry>],
+  full: Frozen<Entry>,
+  half: Frozen<Entry>,
+  list: NameList,
+  rule: Rule,
+  all_before: [Mention],
+  all_after: [Mention],
+) {
+  require every entry in relogged { mentions.was_followed(entry, rule, list) }
+  require logged.has(full), mentions.is_half_filled(half, full, list)
+  require every entry in logged { relogged.has(entry) }
+  require every entry in relogged { logged.has(entry) or entry == half }
+  require all_before == logged.flat_map(entry => mentions.own_mentions(entry, rule, list))
+  require all_after == relogged.flat_map(entry => mentions.own_mentions(entry, rule, list))
+  claim adds_only_copies(all_before, all_after)
+
+  prove every mention in all_before { all_after.has(mention) }
+  prove every mention in all_after {
+    all_before.has(mention)
+      or (relogged.has(half) and mentions.own_mentions(half, rule, list).has(mention))
+  }
+
+  prove every mention in mentions.own_mentions(full, rule, list) { all_before.has(mention) }
+
+  prove every mention in all_after {
+    all_before.has(mention) or any other in all_before {
+      other.subject() == mention.subject() and plays.is_copy_of(mention, other)
+    }
+  } by {
+    if not all_before.has(mention) {
+      mentions.copy_counts_with_its_entry(mention, half, full, rule, list)
+    }
+  }
 }

@@ -17,7 +17,7 @@ proof fn play_has_an_original(plays: [Play], group: [Mention], play: Play) {
   prove group.has(first) and play_of(first, group) == play.identity
 }
 
-pub proof fn plays_follow_originals(some_mentions: [Mention], others: [Mention]) {
+proof fn plays_follow_originals(some_mentions: [Mention], others: [Mention]) {
   require every mention in some_mentions {
     if is_original(mention, some_mentions) { is_original(mention, others) }
   }
@@ -27,4 +27,22 @@ pub proof fn plays_follow_originals(some_mentions: [Mention], others: [Mention])
   } by {
     play_has_an_original(timeline(some_mentions), some_mentions, play)
   }
+}
+
+pub proof fn copies_change_no_play(before: [Mention], after: [Mention]) {
+  require every mention in before { after.has(mention) }
+  require every mention in after {
+    before.has(mention) or any other in before { is_copy_of(mention, other) }
+  }
+
+  claim every play in timeline(before) {
+    any other in timeline(after) { other.identity == play.identity }
+  }
+
+  claim every play in timeline(after) {
+    any other in timeline(before) { other.identity == play.identity }
+  }
+
+  plays_follow_originals(before, after)
+  plays_follow_originals(after, before)
 }
