@@ -115,7 +115,6 @@ fn gather_ends(own: [Row], by_name: Map<Text, List<Row>>, ends: Map<Text, Ends>)
 
   var reached = List<Frozen<Name>>()
   for at, row in own {
-    invariant every name in reached { name.key.size > 0 }
     invariant every each in own[..at] {
       if leads_on(each, by_name) { ends.has(each.counts_as.key) }
     }

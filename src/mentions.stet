@@ -120,14 +120,11 @@ pub fn of_entries(entries: [Frozen<Entry>], rule: Rule, list: NameList) -> List<
 
   // Splitting is slow, and logs have the same credits over and over.
   var known = Map<Frozen<Name>, List<Frozen<Name>>>(), found = List<Mention>()
-  for at, entry in entries {
+  for entry in entries {
     invariant every credit, artists in known {
       credits.artists_of(credit, list.artists) returns _
         and artists == credits.artists_of(credit, list.artists)
     }
-
-    invariant every each in entries[..at] { was_followed(each, rule, list) }
-    invariant found == entries[..at].flat_map(each => own_mentions(each, rule, list))
 
     artists = if credits.may_split(entry.artist) {
       known.get_or_insert_by(entry.artist, () => credits.artists_of(entry.artist, list.artists))

@@ -25,12 +25,8 @@ pub fn distinct(all_names: [Frozen<Name>]) -> List<Frozen<Name>> {
   claim result.first() == all_names.first()
 
   var seen = Set<Text>(), kept = List<Frozen<Name>>()
-  for at, name in all_names {
+  for name in all_names {
     invariant every wanted: Text { seen.has(wanted) == has_key(kept, wanted) }
-    invariant kept.all_distinct(each => each.key)
-    invariant every each in kept { all_names.has(each) }
-    invariant every each in all_names[..at] { has_key(kept, each.key) }
-    invariant kept.first() == all_names[..at].first()
 
     if seen.add(name.key) { kept.push(name) }
   }

@@ -52,12 +52,6 @@ proof fn only_copies_are_added(
   require all_after == relogged.flat_map(entry => mentions.own_mentions(entry, rule, list))
   claim adds_only_copies(all_before, all_after)
 
-  prove every mention in all_before { all_after.has(mention) }
-  prove every mention in all_after {
-    all_before.has(mention)
-      or (relogged.has(half) and mentions.own_mentions(half, rule, list).has(mention))
-  }
-
   prove every mention in mentions.own_mentions(full, rule, list) { all_before.has(mention) }
 
   prove every mention in all_after {

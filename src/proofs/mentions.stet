@@ -30,8 +30,4 @@ pub proof fn copy_counts_with_its_entry(
   prove lead_of(half, some_artists).size == 0
     or lead_of(half, some_artists) == lead_of(full, artists)
   prove leads_to(half, some_artists, rule, list, copied.subject())
-  prove leads_to(full, artists, rule, list, copied.subject())
-  prove every mention in own_mentions(full, rule, list) {
-    if mention.subject() == copied.subject() { plays.is_copy_of(copied, mention) }
-  }
 }
