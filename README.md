@@ -28,7 +28,7 @@ overlap, and cross both midnight and a clock change:
 |-|-|
 | 0 | Clean: everything was checked, and there's no breach. |
 | 1 | There's at least one breach. |
-| 2 | The command line is wrong. |
+| 2 | The command line or the names list is wrong. No report is printed. |
 | 3 | No breach was found, but an entry or a file couldn't be checked. |
 | 4 | The report couldn't be written. |
 
@@ -40,6 +40,30 @@ stand for the T, and the offset can be `-0500` or `-05`). A time with no offset,
 "unknown" offset `-00:00`, is reported and not guessed. So is one whose year, as written, is before
 1990 or after 2099, since programs write such dates for a time that they don't know.
 
+## The names list
+`--names FILE` gives CSV, read like a log, that says what names count as:
+
+    kind,name,counts as
+    artist,Puff Daddy,Diddy
+    artist,Drake & 21 Savage,Drake
+    artist,Drake & 21 Savage,21 Savage
+    album,Abbey Road (Remastered),Abbey Road
+    shared,Greatest Hits,
+
+- Names match as they do in logs, and kinds may be in any case. A header alone is an empty list.
+- A credit or album that has rows of its kind counts toward each row's "counts as", in place of
+  itself. Such a credit isn't split.
+- A "counts as" is never split, but its own rows are followed in turn. A row whose two names match
+  keeps that name, which is how "10 Ft. Ganja Plant" stays whole.
+- Once album rows are followed, a "shared" title is a separate album for each lead. An entry with a
+  blank artist counts toward none of those.
+
+The list is refused, with its name and any line on standard error, if:
+- `--names` is given twice, or the list can't be read or has no good header;
+- a row can't be read, or has an unknown kind or a blank name;
+- "counts as" is blank for an artist or album, or filled for a shared title;
+- rows lead in a circle through two or more names, even names that no log has.
+
 ## How plays count
 - **Windows.** A play counts at the moment it starts. Two plays exactly three hours apart are never
   in the same window.
@@ -47,21 +71,33 @@ stand for the T, and the offset can be `-0500` or `-05`). A time with no offset,
   matches the word "and", with or without spaces around it, but "+" and "'n'" don't. One closing
   ", The" is ignored, and then one opening "The", unless nothing would be left. So "The Beatles",
   "Beatles" and "Beatles, The" are one name. Other words count.
-- **Repeats.** Entries with the same moment, artist and title are one play. The same track at
-  another moment is another play.
+- **Guests.** An entry's artist is a credit. It splits at the last word "feat", "ft" or "featuring"
+  that has a name on both sides, and a full stop after that word and brackets around it are dropped.
+  Each side is a credit in turn, and the play counts toward both. So "Little Feat (ft. Bonnie
+  Raitt)" is Little Feat and Bonnie Raitt. An entry's lead is the first artist that it counts
+  toward, in the credit's order and then the list's.
+- **Repeats.** An artist's entries with the same moment and title are one play, however they're
+  credited. An album's have to have the same lead too. The same track at another moment is another
+  play.
 - **Half-filled copies.** An entry is full if it has an artist and a title. Among the entries of one
   artist or album, one that isn't full is a repeat of the first full one at the same moment that
   matches whatever it does have. The play is shown as its first full entry has it. A blank artist is
   still a problem.
 - **Breaches.** A breach is all the plays of an artist or album in a window that's over the limit,
   unless they're all part of a fuller window. Breaches that share plays are listed above one table.
+- **Tables** show names as logged. A heading spells its name as the first row's entry reaches it:
+  the last "counts as" followed, or else the logged name or side. A shared title's adds the lead, as
+  in `Album "Greatest Hits" by "Queen"`.
 
 ## Known limits
 These are by design, though each can hide a breach or raise a false alarm.
-- An album is known by its title alone, so that a compilation is one album. Log albums that share a
-  title as, say, "Greatest Hits (Queen)". A blank album is no album, so that play counts only toward
-  its artist. "Single" is a title like any other.
-- "A feat. B" is one name, and is neither A nor B. A name that an export garbled is another name.
+- An album is known by its title alone, so that a compilation is one album. Give a title that
+  several albums have a "shared" row. A blank album is no album, so that play counts only toward its
+  artists. "Single" is a title like any other.
+- "&" and commas don't split a credit, so "Drake & 21 Savage" is one name unless it has rows. Titles
+  aren't searched for guests, so "Wait for U (feat. Drake)" doesn't count toward Drake.
+- A name such as "10 Ft. Ganja Plant" or "Little Feat & Friends" is split unless it has rows.
+- A name that an export garbled is another name.
 - Letters that only look accented, such as Swedish å, match the plain letter.
 - Starts that differ, even by a second, are two plays.
 - A log that was cut short but can still be read is taken as written, even a header alone.
@@ -69,11 +105,11 @@ These are by design, though each can hide a breach or raise a false alarm.
 - A stand-in date from 1990 to 2099, such as 2000-01-01T00:00:00Z, is taken as real.
 
 ## What's proved, and what's tested
-Proved, for any files and limits, of every run that comes to an exit code from the table above:
+Proved, for any files, limits and names list, of every run that comes to an exit code from the table above:
 
 **Reading**
-- Every log on the command line is checked, against the limits given there. One that can't be read,
-  or has no good header, is a problem.
+- Every log on the command line is checked, against the limits and the list given there. One that
+  can't be read, or has no good header, is a problem.
 - Every row under the header is an entry or a problem with its line number, unless it's blank. A row
   with a digit or a letter from A to Z is never taken for blank.
 - A row is an entry exactly when it has a cell for each column and a start that can be pinned down.
@@ -81,15 +117,24 @@ Proved, for any files and limits, of every run that comes to an exit code from t
 - A start whose year, as written, is outside 1990 to 2099 is never pinned down, so a run that has
   one is never called clean.
 - Each entry has its own row's cells, and the moment that RFC 3339 gives its start. None is made up.
+- There's a verdict only if `--names` is given at most once, and its list can be read, has a good
+  header, and has only blank and good rows. No row is skipped or made up.
+- A list with a circle gives no verdict. In any other, a name leads to all that its rows lead to,
+  and to nothing else. These two rest on the order in which names are followed, which is checked on
+  every run.
 
 **Counting**
+- An entry counts exactly once toward each artist and album that it leads to, and toward no other. A
+  credit leads where its rows do, or else where its two sides do, or else to itself. A shared title
+  is one album for each lead.
 - No breach is missed, wherever its window begins and whichever logs its plays are in.
 - Every breach has more different plays than the limit, and has exactly the plays of that artist or
   album in one window. None repeats another, or is part of one.
 - A repeated play counts once, and no play is lost or made up. A half-filled copy goes with the
   first full entry that fits, and never makes two full entries one play.
 - Logging a full entry again with its artist or title blank leaves every artist and album with the
-  same plays.
+  same plays. That a credit which is spelled another way but matches has the same artists is only
+  tested.
 - The verdict is clean exactly when there's no breach and no log has a problem.
 
 **Reporting**
@@ -101,17 +146,21 @@ Proved, for any files and limits, of every run that comes to an exit code from t
   No log can make another line begin that way. A name such as Clean Bandit can still put the word
   elsewhere, so a script should use the exit code or the last line.
 - Exit codes 0, 1 and 3 are the verdict's, and come only once the whole report is written. 2 means
-  that the command line was refused, and 4 that writing failed. `--help` also exits with 0.
+  that the command line or the list was refused, and 4 that writing failed. `--help` also exits with
+  0.
 
 The proofs rely on those of Stet's libraries, and they stop at these jobs, which are only tested:
 - **Splitting a line into cells.** Generated text is written as CSV and read back, and whole files
   are damaged.
-- **Noticing that entries have run into the header,** as when a log has lost its line ends. Logs are
-  generated with other text in place of those.
+- **Noticing that entries have run into the header,** as when a log has lost its line ends. Logs and
+  lists are generated with other text in place of those.
 - **Deciding which names match, and which are blank.** The tests have near pairs in many scripts,
   and try every letter of the main alphabets, all the common Han and Hangul characters, and all that
   Unicode lists as quotes, dashes and control characters. "&" and "The" are tried on generated
   names.
+- **Where a credit splits, and which artist is its lead.** Credits are generated in pairs of
+  matching spellings, and rows are compared with a walk of every path.
+- **That a good list is never refused,** and what a refusal says.
 - **The rest of the report:** laying out a table's rows, the headings, when to say that the artists
   differ, each breach's length of time, the order of the tables, the totals and the wording.
 - **Not crashing.** Indexes and sums that aren't proved safe are checked at run time. A failed check
@@ -120,7 +169,7 @@ The proofs rely on those of Stet's libraries, and they stop at these jobs, which
 The whole command is also compared with a slow model, for its breaches, problems and exit code. The
 generated logs have bad rows, half-filled entries, starts a microsecond either side of a window's
 edge, dates from 1969 to thousands of years ahead, the ends of 1989 and 2099, and a week of plays at
-any moment.
+any moment. They have guests too, and are checked with generated names lists.
 
-All the logs are held in memory. 1,500,000 entries, or over eight years of radio, take about 4
-seconds and 0.8 GB.
+All the logs are held in memory. 1,500,000 entries, or over eight years of radio, take about 6
+seconds and 0.8 GB. With a 10,000-row list and guests on a quarter of them, that's about 12 seconds.
