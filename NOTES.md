@@ -50,8 +50,8 @@
 - A names list has no good header if that has five or more columns and one has a kind, such as
   "album", in its name, since the list may have lost its line ends.
 - A refusal gives the list's first bad row, or else the first row of one circle.
-- A side is spelled in its plain, lower-case form if dropping a bracket would otherwise make a second
-  "The" count, as in "The (The A ft B)".
+- A side is spelled in its plain, lower-case form if dropping a bracket would otherwise make a
+  second "The" count, as in "The (The A ft B)".
 - A row may be repeated. A "shared" row does nothing for a title that other rows turn into another.
 - A blank artist is a problem, though the play still counts toward its album, unless that title is
   shared. A blank show or title is allowed.

@@ -105,7 +105,8 @@ These are by design, though each can hide a breach or raise a false alarm.
 - A stand-in date from 1990 to 2099, such as 2000-01-01T00:00:00Z, is taken as real.
 
 ## What's proved, and what's tested
-Proved, for any files, limits and names list, of every run that comes to an exit code from the table above:
+Proved, for any files, limits and names list, of every run that comes to an exit code from the
+table above:
 
 **Reading**
 - Every log on the command line is checked, against the limits and the list given there. One that
