@@ -1,20 +1,23 @@
 # Notes
 
 ## Open questions
-- Should a side that begins or ends with a joining mark be a name? For now it is, so "Little Feat &
-  Friends" is "Little" and "& Friends", and "Drake, feat. Rihanna" is "Drake," and Rihanna. That can
-  hide a breach, until the credit is given rows in the names list.
+- Which day has a breach that crosses midnight? The ticket narrows the check to "that day's plays",
+  but counting only those would miss it on both days, against rule 1. For now it's a breach of each
+  day that one of its plays is on, and is shown whole. So it's reported on two mornings.
+- Should `--day` leave out other days' problems too? For now it doesn't, by rules 5 and 9, so an old
+  bad row keeps every day from being called clean until it's mended.
 
 ## Rules that must always hold
 1. No breach is missed. Three hours of real time can begin at any moment, and cross shows, log
-   files, midnight and clock changes.
+   files, midnight and clock changes. With `--day`, that goes for each breach with a play on that
+   day.
 2. Every breach that's reported is real. Reaching a limit exactly is allowed.
 3. A breach is reported once, with all the plays that caused it and no others.
 4. A play that's repeated in overlapping logs counts once, and different plays never count as one.
 5. An entry whose time can't be pinned down is reported, and its log is never called clean.
 6. No row of a log is dropped: it's blank, an entry or a reported problem.
-7. Every breach and problem that's found is printed. Only a clean verdict gives a result line with
-   the word "clean", or a check that exits with 0.
+7. Every breach and problem that's found is printed, but for other days' breaches with `--day`. Only
+   a clean verdict gives a result line with the word "clean", or a check that exits with 0.
 8. Names that differ only in "&" for "and", an opening "The" or a closing ", The" are one name, in
    breaches and in repeats.
 9. A run with a start outside the years 1990 to 2099, as written, is never called clean.
@@ -22,6 +25,7 @@
 11. A play counts exactly once toward each artist and album that it leads to, and toward no other.
 12. A names list that can't be wholly understood never gives a verdict.
 13. With any names list, no breach is missed, and each one that's reported is real.
+14. A day that no entry has is never called clean.
 
 ## Other rules
 - There's one verdict for the whole run, and none for each log. An entry that can't be placed might
@@ -47,6 +51,10 @@
   Symphony" and "Little Feat, The" stay whole.
 - When a credit splits, every bracket that's open at that word is dropped, and so is the one that
   closes it, if any. So "A (feat. B feat. C)" is A, B and C, and "A (feat. B) & C" is A and "B & C".
+- The comma or dash that's dropped from a first side matches as names do, so it may be "，", "–" or
+  "~", and "A &- feat. B" has the space of "A & - feat. B". It goes after the brackets do, so
+  "Drake, (feat. Rihanna)" counts toward Drake. It stays if it's the whole side, so ", feat. Rihanna"
+  is "," and Rihanna.
 - A names list has no good header if that has five or more columns and one has a kind, such as
   "album", in its name, since the list may have lost its line ends.
 - A refusal gives the list's first bad row, or else the first row of one circle.
@@ -68,3 +76,7 @@
   of their first entries. A repeated play is shown as its first full entry has it, or else its
   first, with every place where it's logged. A table leaves out the entries that don't count toward
   its artist or album.
+- A play's day goes by the entry that's shown in that artist's or album's table, so the order of the
+  logs can decide it. Any entry keeps its date from being reported as missing, shown or not. A row
+  whose start can't be pinned down has no date.
+- A real date outside the years 1990 to 2099 is accepted by `--day`, and no entry is on it.
