@@ -53,8 +53,8 @@
   closes it, if any. So "A (feat. B feat. C)" is A, B and C, and "A (feat. B) & C" is A and "B & C".
 - The comma or dash that's dropped from a first side matches as names do, so it may be "，", "–" or
   "~", and "A &- feat. B" has the space of "A & - feat. B". It goes after the brackets do, so
-  "Drake, (feat. Rihanna)" counts toward Drake. It stays if it's the whole side, so ", feat. Rihanna"
-  is "," and Rihanna.
+  "Drake, (feat. Rihanna)" counts toward Drake. It stays if it's the whole side, so ", feat.
+  Rihanna" is "," and Rihanna.
 - A names list has no good header if that has five or more columns and one has a kind, such as
   "album", in its name, since the list may have lost its line ends.
 - A refusal gives the list's first bad row, or else the first row of one circle.

@@ -73,9 +73,11 @@ The list is refused, with its name and any line on standard error, if:
   "Beatles" and "Beatles, The" are one name. Other words count.
 - **Guests.** An entry's artist is a credit. It splits at the last word "feat", "ft" or "featuring"
   that has a name on both sides, and a full stop after that word and brackets around it are dropped.
-  Each side is a credit in turn, and the play counts toward both. So "Little Feat (ft. Bonnie
-  Raitt)" is Little Feat and Bonnie Raitt. An entry's lead is the first artist that it counts
-  toward, in the credit's order and then the list's.
+  So is one comma, or one dash with a space before it, at the end of the first side. Each side is a
+  credit in turn, and the play counts toward both. So "Little Feat (ft. Bonnie Raitt)" is Little
+  Feat and Bonnie Raitt, "Drake - feat. Rihanna" counts toward Drake, and "-M- feat. Sting" toward
+  "-M-". An entry's lead is the first artist that it counts toward, in the credit's order and then
+  the list's.
 - **Repeats.** An artist's entries with the same moment and title are one play, however they're
   credited. An album's have to have the same lead too. The same track at another moment is another
   play.

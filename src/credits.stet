@@ -61,7 +61,9 @@ fn split_spelling(credit: Str) -> (Name, Name)? {
     if names.key(word) is not "feat" | "ft" | "featuring" { continue }
 
     (host, guest) = without_brackets(before, without_full_stop(credit[through_word.size..]))
-    if are_names(host, guest) { return (Name(unicode.trim(host)), Name(unicode.trim(guest))) }
+    if are_names(host, guest) {
+      return (Name(unicode.trim(without_joining_mark(host))), Name(unicode.trim(guest)))
+    }
   }
 
   none
@@ -78,6 +80,22 @@ fn without_full_stop(text: Str) -> Str {
   } else {
     text
   }
+}
+
+// Drops one closing comma, or one closing dash with a space before it, unless nothing would be
+// left.
+fn without_joining_mark(host: Str) -> Str {
+  (through_mark, _) = unicode.split_suffix_where(host, char => names.reading(char).is_blank())
+  mark = through_mark.chars.last() else return host
+  before = through_mark[..through_mark.size - mark.utf8_size()]
+  (visible, _) = unicode.split_suffix_where(before, char => names.reading(char).is_empty())
+  is_joining = match names.reading(mark) {
+    "," => true
+    "-" => visible.chars.last() is some(last) and names.reading(last) == " "
+    else => false
+  }
+
+  if is_joining and not names.key(before).is_empty() { before } else { host }
 }
 
 // Drops each bracket that `before` leaves open, and the one in `after` that closes it.

@@ -59,6 +59,40 @@ test "only the brackets around the word are dropped" {
   expect sides_of(credit) == [host, guest]
 }
 
+test "one comma, or one dash after a space, is dropped from the first side" {
+  mark = each(",", " ,", "，", ",\u{200b}", " -", " –", "\u{a0}—", " ~", "\t-")
+  guest = each(" feat. Rihanna", "ft Rihanna", " (feat. Rihanna)")
+  expect sides_of("Beyonce\u{301}{mark}{guest}") == ["Beyonce\u{301}", "Rihanna"]
+}
+
+test "the space before a dash is any that matching sees" {
+  credit = each("A & - feat. B", "A & \u{0}- feat. B", "A &- feat. B")
+  expect sides_of(credit).map(side => names.key(side)) == ["a &", "b"]
+}
+
+test "other marks stay, and so does one that's the whole side" {
+  (credit, host, guest) = each(
+    ("-M- feat. Sting", "-M-", "Sting"),
+    ("-M- - feat. Sting", "-M-", "Sting"),
+    ("-M-, feat. -M-", "-M-", "-M-"),
+    ("A,, feat. B,", "A,", "B,"),
+    ("A, - feat. B -", "A,", "B -"),
+    ("A -, feat. - B", "A -", "- B"),
+    ("A - - feat. B", "A -", "B"),
+    ("A -- feat. B", "A --", "B"),
+    ("A; feat. B", "A;", "B"),
+    ("A & feat. B", "A &", "B"),
+    ("Little Feat & Friends", "Little", "& Friends"),
+    ("Little Feat, feat. B", "Little Feat", "B"),
+    ("Beatles, The, feat. B", "Beatles, The", "B"),
+    ("The The - feat. B", "The The", "B"),
+    (", feat. B", ",", "B"),
+    ("( - feat. B)", "-", "B"),
+  )
+
+  expect sides_of(credit) == [host, guest]
+}
+
 test "the word and its marks may be typed in any way that matches" {
   credit = each("Drake（ＦＥＡＴ．Rihanna）", "Drake Fe\u{301}\u{200b}at\u{0}. Rihanna")
   expect sides_of(credit) == ["Drake", "Rihanna"]
@@ -79,6 +113,7 @@ table Piece | plain: Str  | fancy: Str {
   featuring | "featuring" | "FEATURING\u{0}"
   stop      | "."         | "\u{200b}．"
   comma     | ","         | "，"
+  dash      | "-"         | "\u{200b}–"
   quote     | "'"         | "\u{2bc}"
   ampersand | "&"         | " and "
   opening   | "("         | "（"

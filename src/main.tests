@@ -412,6 +412,42 @@ test "a credit splits only at a word between two names, and counts once for each
   }
 }
 
+test "a comma or a spaced dash before the word makes no other artist" with scenarios {
+  log = csv_of([
+    "Drive,Drake,Views,Hype,2027-01-05T16:00:00-05:00",
+    `Drive,"Drake, feat. Rihanna",Take Care,Take Care,2027-01-05T16:20:00-05:00`,
+    "Drive,Drake - feat. Wizkid,Views,One Dance,2027-01-05T16:50:00-05:00",
+    "Evening,-M-,Mister Mystere,Est-ce que c'est ca,2027-01-05T19:00:00-05:00",
+    "Evening,-M- feat. Sting,,Duet,2027-01-05T19:30:00-05:00",
+    "Evening,-M-,Qui de nous deux,La bonne etoile,2027-01-05T20:00:00-05:00",
+  ])
+
+  expect run_on([log], artist_limit: 2, album_limit: 2) == CommandResult {
+    exit_code: 1,
+    stdout: """
+      Artist "Drake" went over the limit of 2 in three hours:
+        Breach: 3 plays in 0h 50m 00s (#1 to #3)
+          #  Start                      Artist                Title      Album      Show   Logged at
+          1  2027-01-05T16:00:00-05:00  Drake                 Hype       Views      Drive  a.csv:2
+          2  2027-01-05T16:20:00-05:00  Drake, feat. Rihanna  Take Care  Take Care  Drive  a.csv:3
+          3  2027-01-05T16:50:00-05:00  Drake - feat. Wizkid  One Dance  Views      Drive  a.csv:4
+
+      Artist "-M-" went over the limit of 2 in three hours:
+        Breach: 3 plays in 1h 00m 00s (#1 to #3)
+          #  Start                      Artist           Title                Album             Show     Logged at
+          1  2027-01-05T19:00:00-05:00  -M-              Est-ce que c'est ca  Mister Mystere    Evening  a.csv:5
+          2  2027-01-05T19:30:00-05:00  -M- feat. Sting  Duet                                   Evening  a.csv:6
+          3  2027-01-05T20:00:00-05:00  -M-              La bonne etoile      Qui de nous deux  Evening  a.csv:7
+
+      Logs:
+        a.csv: 6 entries checked (1 with no album)
+
+      Result: 2 breaches.
+
+      """,
+  }
+}
+
 test "a repeat is one play, however it's credited" with scenarios {
   first = csv_of([
     "Drive,Drake,Take Care,Take Care,2027-01-05T16:00:00-05:00",

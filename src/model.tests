@@ -18,12 +18,18 @@ table Artist | number: Int | written: Str {
   loud_duet  | 5           | "\"THE BJORK FEAT. CROSBY, STILLS AND NASH\""
   trio       | 6           | "\"Björk feat. Crosby, Stills & Nash [ft バンド]\""
   guest_spot | 7           | "ハンド (featuring Bjork)"
+  with_comma | 8           | "\"Björk, feat. ハンド\""
+  with_dash  | 9           | "バンド – ft. Björk- ft. Bjork"
+  hyphenated | 10          | "Björk-"
 }
 
 table sides_of(credit: Int) -> (Int, Int)? {
   5    => (1, 2)
   6    => (5, 3)
   7    => (4, 1)
+  8    => (1, 4)
+  9    => (11, 1)
+  11   => (3, 10)
   else => none
 }
 
