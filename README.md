@@ -136,8 +136,8 @@ table above:
 - A repeated play counts once, and no play is lost or made up. A half-filled copy goes with the
   first full entry that fits, and never makes two full entries one play.
 - Logging a full entry again with its artist or title blank leaves every artist and album with the
-  same plays. That a credit which is spelled another way but matches has the same artists is only
-  tested.
+  same plays, even if what the copy does have is spelled another way that matches. Credits that
+  match have the same artists and the same lead.
 - The verdict is clean exactly when there's no breach and no log has a problem.
 
 **Reporting**

@@ -21,6 +21,10 @@ pub spec fn Aliases.leads(self, from: Text, to: Text) -> Bool {
   @ends.get(from) is some(found) and names.has_key(found.value, to)
 }
 
+pub spec fn Aliases.ends_of(self, name: Text) -> [Frozen<Name>] {
+  if @ends.get(name) is some(found) { found.value } else { [] }
+}
+
 // The row's "counts as" is another name, which has rows of its own.
 spec fn Aliases.goes_on_from(self, row: Row) -> Bool {
   row.counts_as.key != row.name.key and @has_rows(row.counts_as.key)

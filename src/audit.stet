@@ -194,7 +194,7 @@ pub proof fn copy_changes_no_play(
   require mentions.of_entries(relogged, rule, list) returns _
   require before == all_before.filter(mention => mention.subject() == subject)
   require after == all_after.filter(mention => mention.subject() == subject)
-  require logged.has(full), mentions.is_half_filled(half, full, list)
+  require logged.has(full), mentions.is_half_filled(half, full)
   require every entry in logged { relogged.has(entry) }
   require every entry in relogged { logged.has(entry) or entry == half }
 

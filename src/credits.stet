@@ -1,4 +1,6 @@
 // Finds the artists in a credit such as "Drake (feat. Rihanna)".
+part proofs/credits
+
 import unicode
 import ./aliases { Aliases }
 import ./names { Name }
@@ -21,28 +23,39 @@ pub fn artists_of(credit: Frozen<Name>, rows: Aliases) -> List<Frozen<Name>> {
       }
   }
 
+  // The credit's key alone settles the result. See `spelling_is_ignored`.
+  claim is_settled(Answer { credit: credit.key, artists: result }, rows)
+
   if credit.key.is_empty() { return [] }
   if rows.follow(credit) is some(listed) { return listed }
   (host, guest) = split(credit) else return [credit]
-  names.distinct(artists_of(Frozen.of(host), rows) + artists_of(Frozen.of(guest), rows))
+  spec left = Answer { credit: host.key, artists: artists_of(Frozen.of(host), rows) }
+  spec right = Answer { credit: guest.key, artists: artists_of(Frozen.of(guest), rows) }
+  artists = names.distinct(artists_of(Frozen.of(host), rows) + artists_of(Frozen.of(guest), rows))
+  proof joined_is_settled(Answer { credit: credit.key, artists }, left, right, rows)
+  artists
 }
 
-// The credits match, and have the same artists and the same lead.
-pub spec fn match_under(one: Frozen<Name>, other: Frozen<Name>, rows: Aliases) -> Bool {
-  one.key == other.key
-    and artists_of(one, rows).map(name => name.key) == artists_of(other, rows).map(name => name.key)
+pub spec fn are_alike(ones: [Frozen<Name>], others: [Frozen<Name>]) -> Bool {
+  ones.first()?.key == others.first()?.key
+    and every artist: Text { names.has_key(ones, artist) == names.has_key(others, artist) }
+}
+
+// Credits that match have the same artists and the same lead.
+pub proof fn spelling_is_ignored(one: Frozen<Name>, other: Frozen<Name>, rows: Aliases) {
+  require one.key == other.key
+  require artists_of(one, rows) returns _, artists_of(other, rows) returns _
+  claim are_alike(artists_of(one, rows), artists_of(other, rows))
 }
 
 // A quick test, which most credits fail.
-pub fn may_split(credit: Name) -> Bool { credit.key.contains("feat") or credit.key.contains("ft") }
+pub fn may_split(key: Str) -> Bool { key.contains("feat") or key.contains("ft") }
 
 // Splits at the last "feat", "ft" or "featuring" that has a name on both sides.
 // - The key decides, so that credits that match always have sides that match. The sides are spelled
 //   as logged, unless that would make other names of them.
 fn split(credit: Name) -> (Name, Name)? {
-  if not may_split(credit) { return none }
-
-  (host, guest) = try split_spelling(names.plain_spelling(credit.key))
+  (host, guest) = try split_key(credit.key)
   if split_spelling(credit.written) is some(logged)
       and logged.0.key == host.key
       and logged.1.key == guest.key {
@@ -50,6 +63,10 @@ fn split(credit: Name) -> (Name, Name)? {
   }
 
   (host, guest)
+}
+
+fn split_key(key: Str) -> (Name, Name)? {
+  if may_split(key) { split_spelling(names.plain_spelling(key)) } else { none }
 }
 
 fn split_spelling(credit: Str) -> (Name, Name)? {

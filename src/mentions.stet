@@ -126,7 +126,7 @@ pub fn of_entries(entries: [Frozen<Entry>], rule: Rule, list: NameList) -> List<
         and artists == credits.artists_of(credit, list.artists)
     }
 
-    artists = if credits.may_split(entry.artist) {
+    artists = if credits.may_split(entry.artist.key) {
       known.get_or_insert_by(entry.artist, () => credits.artists_of(entry.artist, list.artists))
     } else {
       credits.artists_of(entry.artist, list.artists)
@@ -139,11 +139,11 @@ pub fn of_entries(entries: [Frozen<Entry>], rule: Rule, list: NameList) -> List<
 }
 
 // The entry is the full one with its artist, its title or both left blank.
-pub spec fn is_half_filled(entry: Entry, full: Entry, list: NameList) -> Bool {
+pub spec fn is_half_filled(entry: Entry, full: Entry) -> Bool {
   full.artist.key.size > 0
     and full.title.key.size > 0
     and (entry.artist.key.size == 0 or entry.title.key.size == 0)
-    and (entry.artist.key.size == 0 or credits.match_under(entry.artist, full.artist, list.artists))
+    and (entry.artist.key.size == 0 or entry.artist.key == full.artist.key)
     and (entry.title.key.size == 0 or entry.title.key == full.title.key)
     and entry.album.key == full.album.key
     and entry.start == full.start

@@ -45,7 +45,7 @@ proof fn only_copies_are_added(
   all_after: [Mention],
 ) {
   require every entry in relogged { mentions.was_followed(entry, rule, list) }
-  require logged.has(full), mentions.is_half_filled(half, full, list)
+  require logged.has(full), mentions.is_half_filled(half, full)
   require every entry in logged { relogged.has(entry) }
   require every entry in relogged { logged.has(entry) or entry == half }
   require all_before == logged.flat_map(entry => mentions.own_mentions(entry, rule, list))

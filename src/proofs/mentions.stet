@@ -9,21 +9,15 @@ pub proof fn copy_counts_with_its_entry(
   list: NameList,
 ) {
   require was_followed(half, rule, list), was_followed(full, rule, list)
-  require is_half_filled(half, full, list), own_mentions(half, rule, list).has(copied)
+  require is_half_filled(half, full), own_mentions(half, rule, list).has(copied)
   claim any mention in own_mentions(full, rule, list) {
     mention.subject() == copied.subject() and plays.is_copy_of(copied, mention)
   }
 
   some_artists = credits.artists_of(half.artist, list.artists)
   artists = credits.artists_of(full.artist, list.artists)
-  prove if half.artist.key.size > 0 {
-    some_artists.size == artists.size
-      and every at, name in some_artists { name.key == artists[at].key }
-  } by {
-    prove some_artists.map(name => name.key).size == artists.map(name => name.key).size
-    prove every at in 0..artists.size {
-      some_artists.map(name => name.key)[at] == artists.map(name => name.key)[at]
-    }
+  if half.artist.key.size > 0 {
+    credits.spelling_is_ignored(half.artist, full.artist, list.artists)
   }
 
   prove lead_of(full, artists).size > 0
