@@ -1,6 +1,7 @@
 // Holds every artist and album to its limit, across all the logs at once.
 part proofs/audit
 
+import time { Date }
 import ./logs { Entry, Log }
 import ./mentions { Mention, Rule, Subject }
 import ./name_list { NameList }
@@ -25,7 +26,12 @@ pub data Finding {
 // :incomplete means that no breach was found, but something couldn't be checked.
 pub type Verdict = clean | breached | incomplete
 
-pub data Audit { findings: List<Finding>, verdict: Verdict }
+pub data Audit {
+  findings: List<Finding>,
+  verdict: Verdict,
+  day: Date?,        // the only day that's covered
+  empty_day: Date?,  // that same day, if no entry is on it
+}
 
 // The harm that the program is for: these entries are different plays of one artist or album in the
 // three hours from `opens`, and there are more of them than the limit. A half-filled copy of
@@ -43,6 +49,20 @@ spec fn Excess.occurs_in(self, logged: [Mention], limit: Int) -> Bool {
           other.subject() == @subject and plays.is_copy_of(mention, other)
         }
     }
+}
+
+// One of its plays is on the day, if there is one. `group` is all the entries of its subject.
+spec fn Excess.touches(self, day: Date?, group: [Mention]) -> Bool {
+  if day is some(date) {
+    any mention in @mentions { plays.are_on(plays.repeats_of(mention, group), date) }
+  } else {
+    true
+  }
+}
+
+spec fn Excess.is_due(self, logged: [Mention], limit: Int, day: Date?) -> Bool {
+  @occurs_in(logged, limit)
+    and @touches(day, logged.filter(mention => mention.subject() == @subject))
 }
 
 spec fn Finding.lists(self, breach: Breach, mention: Mention) -> Bool {
@@ -64,34 +84,60 @@ spec fn Finding.is_true_to(self, group: [Mention]) -> Bool {
     }
 }
 
-spec fn Finding.is_justified(self, logged: [Mention], rule: Rule, limit: Int) -> Bool {
+// Each breach has a play on the day, if there is one.
+spec fn Finding.keeps_to(self, day: Date?) -> Bool {
+  if day is some(date) {
+    every breach in @breaches {
+      any at, play in @plays {
+        breach.from <= at < breach.to and plays.are_on(play.mentions, date)
+      }
+    }
+  } else {
+    true
+  }
+}
+
+spec fn Finding.is_justified(self, logged: [Mention], rule: Rule, limit: Int, day: Date?) -> Bool {
   @rule == rule
     and @limit == limit
     and @breaches.size > 0
+    and @keeps_to(day)
     and @is_true_to(logged.filter(mention => mention.subject() == @subject))
 }
 
 // `group` is all the entries that count toward `subject`.
-fn check_subject(subject: Subject, group: [Mention], rule: Rule, limit: Limit) -> Finding {
+fn check_subject(
+  subject: Subject,
+  group: [Mention],
+  rule: Rule,
+  limit: Limit,
+  day: Date?,
+) -> Finding {
   proved require every mention in group { mention.subject() == subject }
   claim result.subject == subject and result.rule == rule and result.limit == limit
-  claim result.is_true_to(group)
+  claim result.is_true_to(group) and result.keeps_to(day)
   claim every excess: Excess {
-    if excess.occurs_in(group, limit) { result.reports(excess) }
+    if excess.occurs_in(group, limit) and excess.touches(day, group) { result.reports(excess) }
   } by {
-    excess_is_reported(result, group, excess)
+    excess_is_reported(result, group, excess, day)
   }
 
   timeline = plays.timeline(group)
-  breaches = windows.find_breaches(timeline.map(play => play.identity.start), limit)
+  var breaches = windows.find_breaches(timeline.map(play => play.identity.start), limit)
+
+  // Other days' plays still count, or a breach that crosses midnight would be missed on both days.
+  if day is some(date) and not breaches.is_empty() {
+    breaches = windows.keep_marked(breaches, timeline.map(play => play.is_on(date)))
+  }
+
   Finding { rule, subject, limit, plays: timeline, breaches }
 }
 
-fn check_rule(logged: [Mention], rule: Rule, limit: Limit) -> List<Finding> {
-  claim every finding in result { finding.is_justified(logged, rule, limit) }
+fn check_rule(logged: [Mention], rule: Rule, limit: Limit, day: Date?) -> List<Finding> {
+  claim every finding in result { finding.is_justified(logged, rule, limit, day) }
   claim result.all_distinct(finding => finding.subject)
   claim every excess: Excess {
-    if excess.occurs_in(logged, limit) {
+    if excess.is_due(logged, limit, day) {
       any finding in result { finding.reports(excess) }
     }
   }
@@ -102,24 +148,24 @@ fn check_rule(logged: [Mention], rule: Rule, limit: Limit) -> List<Finding> {
   var findings = List<Finding>()
   for subject, group in groups {
     invariant every finding in findings {
-      finding.is_justified(logged, rule, limit) and not _rest.has(finding.subject)
+      finding.is_justified(logged, rule, limit, day) and not _rest.has(finding.subject)
     }
 
     invariant findings.all_distinct(finding => finding.subject)
     invariant every done, its_group in groups {
       _rest.has(done) or every excess: Excess {
-        if excess.occurs_in(its_group, limit) {
+        if excess.occurs_in(its_group, limit) and excess.touches(day, its_group) {
           any finding in findings { finding.reports(excess) }
         }
       }
     }
 
-    finding = check_subject(subject, group, rule, limit)
+    finding = check_subject(subject, group, rule, limit, day)
     if not finding.breaches.is_empty() { findings.push(finding) }
   }
 
   prove every excess: Excess {
-    if excess.occurs_in(logged, limit) {
+    if excess.is_due(logged, limit, day) {
       any finding in findings { finding.reports(excess) }
     }
   } by {
@@ -134,12 +180,19 @@ fn check_rule(logged: [Mention], rule: Rule, limit: Limit) -> List<Finding> {
   findings
 }
 
-pub fn check(all_logs: [Log], list: NameList, limits: Limits) -> Audit {
+spec fn has_entry_on(all_logs: [Log], day: Date) -> Bool {
+  any log in all_logs {
+    any entry in log.entries { entry.written_start.starts_with(time.date_text(day)) }
+  }
+}
+
+// With a day, a breach is kept, whole, if any of its plays is on that day.
+pub fn check(all_logs: [Log], list: NameList, limits: Limits, day: Date? = none) -> Audit {
   spec logged = all_logs.flat_map(log => log.entries)
 
   // No breach is missed.
   claim every rule: Rule, excess: Excess {
-    if excess.occurs_in(mentions.of_entries(logged, rule, list), limits.under(rule)) {
+    if excess.is_due(mentions.of_entries(logged, rule, list), limits.under(rule), day) {
       any finding in result.findings { finding.rule == rule and finding.reports(excess) }
     }
   }
@@ -150,6 +203,7 @@ pub fn check(all_logs: [Log], list: NameList, limits: Limits) -> Audit {
       mentions.of_entries(logged, finding.rule, list),
       finding.rule,
       limits.under(finding.rule),
+      day,
     )
   }
 
@@ -157,21 +211,36 @@ pub fn check(all_logs: [Log], list: NameList, limits: Limits) -> Audit {
 
   // An entry that couldn't be placed might complete a breach in any log, so none is called clean.
   claim (result.verdict is :clean)
-    == (result.findings.is_empty() and every log in all_logs { log.problems.is_empty() })
+    == (result.findings.is_empty()
+      and result.empty_day is none
+      and every log in all_logs { log.problems.is_empty() })
   claim (result.verdict is :breached) == not result.findings.is_empty()
 
+  claim result.day == day
+  claim result.empty_day
+    == if day is some(date) and not has_entry_on(all_logs, date) { day } else { none }
+
+  // A day that no entry has is never called clean.
+  claim if day is some(date) and result.verdict is :clean { has_entry_on(all_logs, date) }
+
   entries = all_logs.flat_map(log => log.entries)
-  findings = check_rule(mentions.of_entries(entries, :artist, list), :artist, limits.artist)
-    + check_rule(mentions.of_entries(entries, :album, list), :album, limits.album)
+  findings = check_rule(mentions.of_entries(entries, :artist, list), :artist, limits.artist, day)
+    + check_rule(mentions.of_entries(entries, :album, list), :album, limits.album, day)
+  empty_day = if day is some(date) and not entries.any(entry => entry.is_on(date)) {
+    day
+  } else {
+    none
+  }
+
   verdict: Verdict = if not findings.is_empty() {
     :breached
-  } else if all_logs.any(log => not log.problems.is_empty()) {
+  } else if empty_day is not none or all_logs.any(log => not log.problems.is_empty()) {
     :incomplete
   } else {
     :clean
   }
 
-  Audit { findings, verdict }
+  Audit { findings, verdict, day, empty_day }
 }
 
 // Logging a full entry again, anywhere, with its artist or title blank, leaves every artist and

@@ -3,9 +3,9 @@ import ./helpers { log_of, names_csv_of }
 const limits = Limits { artist: 2, album: 1 }
 
 // Describes each breach by its rule and the titles of its plays.
-fn breaches_in(all_logs: [Log], rows: [Str] = []) -> List<Text> {
+fn breaches_in(all_logs: [Log], rows: [Str] = [], day: Date? = none) -> List<Text> {
   list = name_list.parse(names_csv_of(rows))
-  check(all_logs, list, limits).findings.flat_map(finding => finding.breaches.map(breach => {
+  check(all_logs, list, limits, day).findings.flat_map(finding => finding.breaches.map(breach => {
     titles = finding.plays[breach.from..breach.to].map(play => play.identity.title)
     "{finding.rule.name}: {titles.join(" ")}"
   }))
@@ -105,4 +105,58 @@ test "a shared title goes by the lead, and an entry with no artist has none" {
   expect breaches_in([log], ["shared,Hits,"]) == []
   expect breaches_in([log], ["shared,Hits,", "artist,Duo,B", "artist,Duo,C"]) == ["album: a b"]
   expect breaches_in([log], ["shared,Hits,", "album,Hits,Best"]) == ["album: a b c d e"]
+}
+
+fn january(day: Int) -> Date { Date.of(2027, 1, day) else panic("not in January") }
+
+fn breaches_on(day: Int, all_logs: [Log]) -> List<Text> { breaches_in(all_logs, day: january(day)) }
+
+test "a breach that crosses midnight is on both days, whole, and others are on their own" {
+  log = log_of([
+    "N,Queen,,a,2027-01-04T21:00:00-05:00",
+    "N,Queen,,b,2027-01-04T22:30:00-05:00",
+    "N,Queen,,c,2027-01-04T23:59:59-05:00",
+    "N,Queen,,d,2027-01-05T00:00:00-05:00",
+    "N,Queen,,e,2027-01-05T02:59:59-05:00",
+    "N,Queen,,f,2027-01-05T02:59:59.5-05:00",
+  ])
+
+  expect breaches_on(3, [log]) == []
+  expect breaches_on(4, [log]) == ["artist: a b c", "artist: b c d"]
+  expect breaches_on(5, [log]) == ["artist: b c d", "artist: d e f"]
+}
+
+test "a play is on its written date, even between two plays of another" {
+  log = log_of([
+    "N,Queen,,a,2027-01-04T20:00:00-05:00",
+    "N,Queen,,b,2027-01-05T01:10:00Z",
+    "N,Queen,,c,2027-01-04 20:20:00-05",
+  ])
+
+  expect breaches_on(each(4, 5), [log]) == ["artist: a b c"]
+}
+
+test "a repeated play is on the day of its first full entry" {
+  studio =
+    log_of(["N,Queen,Jazz,a,2027-01-04T18:00:00-05:00", "N,Queen,Jazz,b,2027-01-04T20:00:00-05:00"])
+  stream = log_of(["N,Queen,Jazz,b,2027-01-05T01:00:00Z"])
+  untitled = log_of(["N,Queen,Jazz,,2027-01-05T01:00:00Z"])
+  expect breaches_on(5, [stream, studio]) == ["album: a b"]
+  expect breaches_on(5, [studio, stream]) == []
+  expect breaches_on(5, [untitled, studio]) == []
+
+  // The day has an entry, though that isn't shown.
+  expect check([studio, stream], NameList.empty(), limits, january(5)).verdict == :clean
+}
+
+test "a day that no entry has is never clean" {
+  rows: List<Str> = each([], ["N,Queen,Jazz,a,2027-01-04T23:00:00-05:00"])
+  outcome = check([log_of(rows)], NameList.empty(), limits, january(5))
+  expect outcome.verdict == :incomplete and outcome.empty_day == january(5)
+}
+
+test "another day's problem still keeps a day from being clean" {
+  log = log_of(["N,Queen,Jazz,a,2027-01-05T12:00:00Z", "N,Queen,Jazz,b,2027-01-01T12:00:00"])
+  outcome = check([log], NameList.empty(), limits, january(5))
+  expect outcome.verdict == :incomplete and outcome.empty_day == none
 }

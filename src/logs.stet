@@ -1,5 +1,5 @@
 // Reads a play log: CSV with a header, and one entry on each line.
-import time
+import time { Date }
 import unicode
 import ./names { Name }
 import ./sheets { Flaw, cell_under, column_of, find_column, split_cells }
@@ -13,6 +13,13 @@ pub data Entry {
   title: Name,
   start: Moment,
   written_start: Text,
+}
+
+// An entry's day is the date written in its start, whatever its offset.
+pub fn Entry.is_on(self, day: Date) -> Bool {
+  claim result == @written_start.starts_with(time.date_text(day))
+
+  @written_start.starts_with("{day}")
 }
 
 // Something that couldn't be checked. It has no line if it's about the whole log.

@@ -2,6 +2,7 @@
 // one play.
 part proofs/plays
 
+import time { Date }
 import ./mentions { Mention }
 
 // The show, the album and the rest of the credit are left out, since two logs may label the same
@@ -14,6 +15,18 @@ pub data Play { identity: Identity, mentions: List<Mention> }
 // The entry that stands for the play in the report.
 pub fn Play.shown(self) -> read Mention {
   @mentions[@mentions.find_where(mention => is_full(mention)) else 0]
+}
+
+// A play is on the day of its first full entry, or else of its first.
+pub spec fn are_on(repeats: [Mention], day: Date) -> Bool {
+  repeats.get(repeats.find_where(mention => is_full(mention)) else 0) is some(shown)
+    and shown.entry.written_start.starts_with(time.date_text(day))
+}
+
+pub fn Play.is_on(self, day: Date) -> Bool {
+  claim result == are_on(@mentions, day)
+
+  @shown().entry.is_on(day)
 }
 
 pub fn identify(mention: Mention) -> Identity {
@@ -54,6 +67,11 @@ spec fn play_of(mention: Mention, group: [Mention]) -> Identity {
   } else {
     identify(mention)
   }
+}
+
+// All the entries of this one's play.
+pub spec fn repeats_of(mention: Mention, group: [Mention]) -> [Mention] {
+  group.filter(other => play_of(other, group) == play_of(mention, group))
 }
 
 // No play counts twice, is lost or is made up, and each has all of its own entries and no others.

@@ -94,3 +94,27 @@ pub fn find_breaches(starts: [Moment], limit: Limit) -> List<Breach> {
 
   breaches
 }
+
+// Keeps the breaches that have at least one of the plays whose positions are marked.
+pub fn keep_marked(breaches: [Breach], marks: [Bool]) -> List<Breach> {
+  claim every breach in result { breaches.has(breach) and is_marked(breach, marks) }
+  claim every breach in breaches {
+    if is_marked(breach, marks) { result.has(breach) }
+  }
+
+  claim if are_separate(breaches) { are_separate(result) }
+
+  // Breaches can be long and overlap, so their plays aren't searched one by one.
+  var marked = List<Size>()
+  for at, mark in marks {
+    if mark { marked.push(at) }
+  }
+
+  breaches.filter(breach => {
+    marked.get(marked.partition_point(at => at < breach.from)) is some(first) and first < breach.to
+  })
+}
+
+pub spec fn is_marked(breach: Breach, marks: [Bool]) -> Bool {
+  any at, mark in marks { mark and breach.from <= at < breach.to }
+}

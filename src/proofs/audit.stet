@@ -2,13 +2,25 @@
 // changes one.
 part of audit
 
-proof fn excess_is_reported(finding: Finding, group: [Mention], excess: Excess) {
+// The window that opens then has a play on the day, if there is one.
+spec fn window_touches(timeline: [Play], opens: Moment, day: Date?) -> Bool {
+  if day is some(date) {
+    any play in timeline {
+      windows.is_inside(play.identity.start, opens) and plays.are_on(play.mentions, date)
+    }
+  } else {
+    true
+  }
+}
+
+proof fn excess_is_reported(finding: Finding, group: [Mention], excess: Excess, day: Date?) {
   spec starts = finding.plays.map(play => play.identity.start)
 
   require plays.are_plays_of(finding.plays, group)
   require every mention in group { mention.subject() == finding.subject }
-  require excess.occurs_in(group, finding.limit)
-  require if windows.is_over_limit(starts, excess.opens, finding.limit) {
+  require excess.occurs_in(group, finding.limit), excess.touches(day, group)
+  require if windows.is_over_limit(starts, excess.opens, finding.limit)
+      and window_touches(finding.plays, excess.opens, day) {
     any breach in finding.breaches { windows.covers(breach, starts, excess.opens) }
   }
 
@@ -24,6 +36,7 @@ proof fn excess_is_reported(finding: Finding, group: [Mention], excess: Excess) 
   }
 
   pigeonhole(excess.mentions, mention => plays.identify(mention), identities)
+  prove window_touches(finding.plays, excess.opens, day)
 }
 
 spec fn adds_only_copies(all_before: [Mention], all_after: [Mention]) -> Bool {
