@@ -1,6 +1,7 @@
 import cli
 import io
 import system
+import time { Date }
 import ./audit { Limits, Verdict }
 import ./logs { Log }
 import ./name_list { NameList, Refusal }
@@ -16,6 +17,8 @@ import ./windows { Limit }
 // A names list is CSV with the columns kind, name and counts as. An artist or album row says what a
 // name counts toward, and a shared row marks a title that several artists' albums have.
 //
+// With --day, the report has only the breaches with a play on that date, as written in its start.
+//
 // Exits with 0 if the logs are clean, 1 for a breach, 2 for a wrong command line or names list, 3
 // if no breach was found but something couldn't be checked, and 4 if the report couldn't be
 // written.
@@ -23,8 +26,12 @@ data Options {
   artist_limit: Limit,    // the most plays of one artist that are allowed
   album_limit: Limit,     // the most plays from one album that are allowed
   names: List<cli.File>,  // the names list; a second one is refused
+  day: Days,              // the one day to report on, such as 2027-01-05; a second is refused
   files: LogFiles,
 }
+
+// This has each use of --day, since otherwise the last would silently win.
+type Days = List<Date> where it.size <= 1, "can only be given once"
 
 type LogFiles = List<cli.File> where it.size > 0
 
@@ -32,6 +39,7 @@ Options is cli.Cli {
   artist_limit as "--artist-limit N",
   album_limit as "--album-limit N",
   names as "--names FILE",
+  day as "--day DATE",
   files as "LOG"
 }
 
@@ -83,11 +91,13 @@ spec fn were_read(files: [cli.File], all_logs: [Log]) -> Bool {
 }
 
 fn main() -> u8 {
-  // Every log on the command line is checked, against the limits and the list given there.
-  claim before audit.check(all_logs, list, limits) {
+  // Every log on the command line is checked, against the limits, list and day given there.
+  claim before audit.check(all_logs, list, limits, day) {
     any cli.read<Options>(_, _, _, _, _) returned options {
       limits.artist == options.artist_limit
         and limits.album == options.album_limit
+        and options.day.size <= 1
+        and day == options.day.get(0)
         and were_read(options.files, all_logs)
         and any read_list(files) returned given {
           identical(files, options.names) and identical(given, list)
@@ -99,7 +109,7 @@ fn main() -> u8 {
   // - With --help, `cli.read` ends the program with 0, and checks nothing.
   claim audit.check.calls.size <= 1
   claim if result != 2 and result != 4 {
-    any audit.check(all_logs, _, _) returned outcome {
+    any audit.check(all_logs, _, _, _) returned outcome {
       io.printed() == report.render(all_logs, outcome).bytes
         and (result == 0) == (outcome.verdict is :clean)
         and (result == 1) == (outcome.verdict is :breached)
@@ -127,8 +137,8 @@ fn main() -> u8 {
     all_logs.push(read_log(file))
   }
 
-  outcome =
-    audit.check(all_logs, list, Limits { artist: options.artist_limit, album: options.album_limit })
+  allowed = Limits { artist: options.artist_limit, album: options.album_limit }
+  outcome = audit.check(all_logs, list, allowed, options.day.get(0))
   io.write_stdout(report.render(all_logs, outcome)) catch e {
     return io.report(4, "playcheck: the report is incomplete: {e}")
   }

@@ -2,6 +2,7 @@
 part proofs/report
 
 import printf
+import time { Date }
 import unicode
 import ./audit { Audit, Finding, Verdict }
 import ./logs { Log, Problem }
@@ -17,6 +18,14 @@ spec fn is_detail(line: [u8]) -> Bool { not line.has('\n') and (line.is_empty() 
 
 spec fn states(line: [u8], verdict: Verdict) -> Bool {
   line.starts_with("Result: ") and line.contains("clean") == (verdict is :clean)
+}
+
+spec fn names_day(line: [u8], day: Date?) -> Bool {
+  if day is some(date) {
+    line.ends_with(" This covers " + time.date_text(date) + " only.")
+  } else {
+    true
+  }
 }
 
 spec fn Episode.has(self, finding: Finding, breach: Breach) -> Bool {
@@ -74,9 +83,12 @@ pub fn render(all_logs: [Log], outcome: Audit) -> Text {
     every problem in log.problems { printed.has(describe_problem(log, problem)) }
   }
 
+  claim if outcome.empty_day is some(day) { printed.has(describe_empty_day(day)) }
+
   // The last line gives the result, and has the word "clean" exactly if the verdict is clean.
   // Whatever the logs hold, no other line begins as it does.
   claim printed is [.., last, ""] and states(last, outcome.verdict)
+  claim printed is [.., last, ""] and names_day(last, outcome.day)
   claim every at in 0..printed.size - 2 { not printed[at].starts_with("Result") }
 
   lines = describe_run(all_logs, outcome)
@@ -96,7 +108,9 @@ fn describe_run(all_logs: [Log], outcome: Audit) -> List<Text> {
     every problem in log.problems { result.has(describe_problem(log, problem)) }
   }
 
+  claim if outcome.empty_day is some(day) { result.has(describe_empty_day(day)) }
   claim result.last() is some(last) and states(last, outcome.verdict) and not last.has('\n')
+  claim result.last() is some(last) and names_day(last, outcome.day)
   claim every at in 0..result.size - 1 { is_detail(result[at]) }
 
   episodes = episodes_of(outcome.findings)
@@ -107,10 +121,12 @@ fn describe_run(all_logs: [Log], outcome: Audit) -> List<Text> {
     prove episode.lists(breach, episode.describe())
   }
 
-  problems = all_logs.flat_map(log => log.problems.map(problem => describe_problem(log, problem)))
+  var problems =
+    all_logs.flat_map(log => log.problems.map(problem => describe_problem(log, problem)))
+  if outcome.empty_day is some(day) { problems.push(describe_empty_day(day)) }
   if not problems.is_empty() { lines += ["Couldn't be checked:"] + problems + [""] }
   lines += ["Logs:"] + all_logs.map(log => describe_log(log)) + [""]
-  lines.push(describe_verdict(outcome, problems.size))
+  lines.push(describe_result(outcome, problems.size))
   lines
 }
 
@@ -267,6 +283,13 @@ fn describe_problem(log: Log, problem: Problem) -> Text {
   "  {printable(log.name)}{place}: {printable(problem.message)}"
 }
 
+fn describe_empty_day(day: Date) -> Text {
+  claim result == "  " + time.date_text(day) + ": no entry is on this day"
+  claim is_detail(result)
+
+  "  {day}: no entry is on this day"
+}
+
 fn describe_log(log: Log) -> Text {
   claim is_detail(result)
 
@@ -278,6 +301,14 @@ fn describe_log(log: Log) -> Text {
   }
 
   text
+}
+
+fn describe_result(outcome: Audit, problem_count: Int) -> Text {
+  claim states(result, outcome.verdict) and names_day(result, outcome.day)
+  claim not result.has('\n')
+
+  verdict = describe_verdict(outcome, problem_count)
+  if outcome.day is some(day) { "{verdict} This covers {day} only." } else { verdict }
 }
 
 // Only a clean run's has the word "clean", so that nobody can skim their way to it.
