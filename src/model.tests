@@ -96,6 +96,10 @@ fn Row.local(self) -> Moment {
 
 fn Row.is_stand_in(self) -> Bool { not (1990 <= time.date(@local()).year <= 2099) }
 
+fn Row.date(self) -> Text { copy time.format(@local())[..10] }
+
+fn Row.is_entry(self) -> Bool { @damage is none | some(:no_artist) and not @is_stand_in() }
+
 fn Row.csv(self) -> List<u8> {
   micros = @start.floor_mod(second)
   clock = time.format(@local())[..19] + if micros == 0 { "" } else { ".{micros.zero_pad(6)}" }
@@ -123,7 +127,7 @@ fn Row.artist(self) -> Int? {
 }
 
 fn Row.album(self) -> Int? {
-  if @damage is none | some(:no_artist) and not @is_stand_in() { @track.album.number } else { none }
+  if @is_entry() { @track.album.number } else { none }
 }
 
 fn Row.title(self) -> Int? { @track.title.number }
@@ -198,6 +202,8 @@ data Counted { row: Row, place: Text, artist: Int? }
 
 fn Counted.is_full(self) -> Bool { @artist is not none and @row.title() is not none }
 
+fn Counted.play(self) -> (Int, Int, Int) { (@row.start, @artist else 0, @row.title() else 0) }
+
 // The row isn't full, and whatever it does have matches a full one at the same moment.
 fn Counted.repeats(self, other: Counted) -> Bool {
   not @is_full()
@@ -229,8 +235,23 @@ fn groups_of(rows: [Row], places: [Text], list: Numbered, rule: Str) -> List<Lis
   groups.values()
 }
 
+// The date of each play's first row, in the order of the logs. `counted` has no half-filled copies.
+fn dates_shown(counted: [Counted]) -> List<Text> {
+  var dates = Map<(Int, Int, Int), Text>()
+  for each in counted.sorted_by(each => each.row.track.is_in_second_log) {
+    _ = dates.get_or_insert(each.play(), each.row.date())
+  }
+
+  dates.values()
+}
+
 // Tries every window for every name, and keeps those that aren't part of a fuller one.
-fn expected_breaches(groups: [List<Counted>], rule: Str, limit: Int) -> List<Described> {
+fn expected_breaches(
+  groups: [List<Counted>],
+  rule: Str,
+  limit: Int,
+  date: Text?,
+) -> List<Described> {
   var breaches = List<Described>()
   for named in groups {
     // What a window holds only changes as one of its edges passes a play.
@@ -239,9 +260,9 @@ fn expected_breaches(groups: [List<Counted>], rule: Str, limit: Int) -> List<Des
       for opens in [edge - window, edge - window + 1, edge, edge + 1] {
         inside = named.filter(each => opens <= each.row.start < opens + window)
         counted = inside.filter(each => not inside.any(other => each.repeats(other)))
-        played =
-          Set.of(counted.map(each => (each.row.start, each.artist else 0, each.row.title() else 0)))
+        played = Set.of(counted.map(each => each.play()))
         if played.size <= limit { continue }
+        if date is some(asked) and not dates_shown(counted).has(asked) { continue }
         starts = inside.map(each => each.row.start).sorted()
         seconds = (starts[starts.size - 1] - starts[0]) / second
         over.push_unique((rule, played.size, seconds, inside.map(each => each.place).sorted()))
@@ -288,7 +309,13 @@ fn reported_problems(text: Str) -> List<Text> {
     .sorted()
 }
 
-fn expect_agreement(rows: [Row], artist_limit: Int, album_limit: Int, list: [Listing] = []) {
+fn expect_agreement(
+  rows: [Row],
+  artist_limit: Int,
+  album_limit: Int,
+  list: [Listing] = [],
+  date: Text? = none,
+) {
   var files: List<List<List<u8>>> = [[copy header.bytes], [copy header.bytes]]
   var places = List<Text>(), problems = List<Text>()
   for row in rows {
@@ -300,11 +327,16 @@ fn expect_agreement(rows: [Row], artist_limit: Int, album_limit: Int, list: [Lis
     if row.damage is not none or row.is_stand_in() { problems.push(place) }
   }
 
+  if date is some(asked) and not rows.any(row => row.is_entry() and row.date() == asked) {
+    problems.push(asked)
+  }
+
   scenarios.run(main.main, autostart: false, () => {
     for file, lines in files { write_file("{file}.csv", lines.flatten()) }
     written = list.map(listing => listing.csv())
     write_file("names.csv", names_csv_of(written.map(line => line[..])))
-    options = if list.is_empty() { "" } else { "--names names.csv " }
+    var options = if list.is_empty() { "" } else { "--names names.csv " }
+    if date is some(asked) { options += "--day {asked} " }
     outcome =
       run_command("{options}--artist-limit {artist_limit} --album-limit {album_limit} 0.csv 1.csv")
 
@@ -320,12 +352,16 @@ fn expect_agreement(rows: [Row], artist_limit: Int, album_limit: Int, list: [Lis
       groups_of(rows, places, numbered, "Artist"),
       "Artist",
       artist_limit,
-    ) + expected_breaches(groups_of(rows, places, numbered, "Album"), "Album", album_limit)
+      date,
+    ) + expected_breaches(groups_of(rows, places, numbered, "Album"), "Album", album_limit, date)
     exit_code = if not breaches.is_empty() { 1 } else if not problems.is_empty() { 3 } else { 0 }
     expect reported_breaches(outcome.stdout) == breaches.sorted()
     expect reported_problems(outcome.stdout) == problems.sorted()
     expect outcome.stdout.contains("clean") == (exit_code == 0)
     expect outcome.exit_code == exit_code
+    if date is some(asked) {
+      expect outcome.stdout.ends_with(". This covers {asked} only.\n")
+    }
   })
 }
 
@@ -377,6 +413,22 @@ test "and with any names list" (
   expect_agreement(rows, artist, album, if is_mended { without_flaws(list) } else { list })
 }
 
+// These plays are around midnight, so a start's zone often decides which date it has.
+test "and on one day, whose breaches may cross midnight" (
+  played: List<(Track, Small, Bool)>,
+  list: ShortList,
+  artist: Small,
+  album: Small,
+) with scenarios {
+  rows = played.map(((track, slot, has_artist)) => {
+    Row { track, start: slot * 2 * step, damage: if has_artist { none } else { :no_artist } }
+  })
+
+  for date in ["2027-12-31", "2028-01-01"] {
+    expect_agreement(rows, artist, album, without_flaws(list), date)
+  }
+}
+
 // Each of these looks like the first day to code that drops part of a date. On the last days of
 // 1989 and 2099, a start's zone can decide whether it's a stand-in.
 table Day     | days: Int {
@@ -408,6 +460,7 @@ test "and on other days, just off the grid, and among bad rows" (
   })
 
   expect_agreement(rows, artist, album)
+  if rows.first() is some(row) { expect_agreement(rows, artist, album, date: row.date()) }
 }
 
 // Generated lists are short, so this makes a station's week, with starts at any microsecond.
@@ -442,4 +495,5 @@ test "and over a week of logs" (seed: u32, list: ShortList, artist: Small, album
   }
 
   expect_agreement(rows, artist, album, without_flaws(list))
+  expect_agreement(rows, artist, album, without_flaws(list), rows[0].date())
 }

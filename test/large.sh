@@ -34,6 +34,14 @@ code=0
 grep -q '^Result: 178,402 breaches' out
 [ "$(grep -c 'marathon.csv:[0-9]' out)" = 200000 ]
 
+# The second day has the last 13,600 plays, and each ends one breach. Telling which breaches have a
+# play on it mustn't take a search of each.
+code=0
+"$PROGRAM" --artist-limit 4 --album-limit 3 --day 2025-01-02 marathon.csv > out || code=$?
+[ "$code" = 1 ]
+grep -q '^Result: 27,200 breaches. This covers 2025-01-02 only.$' out
+[ "$(grep -c 'marathon.csv:[0-9]' out)" = $((2 * (13600 + 10799))) ]
+
 # All at one moment, each of 100,000 plays is logged with no artist, and then in full. Finding the
 # full entry mustn't take a search of them all.
 make_log 100000 0 1 > full.csv
