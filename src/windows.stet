@@ -107,6 +107,14 @@ pub fn keep_marked(breaches: [Breach], marks: [Bool]) -> List<Breach> {
   // Breaches can be long and overlap, so their plays aren't searched one by one.
   var marked = List<Size>()
   for at, mark in marks {
+    invariant every i in 0..at {
+      if marks[i] { marked.has(i) }
+    }
+
+    invariant every j in 0..marked.size {
+      marked[j] < at and marks[marked[j]] and every i in 0..j { marked[i] < marked[j] }
+    }
+
     if mark { marked.push(at) }
   }
 
