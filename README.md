@@ -29,8 +29,20 @@ overlap, and cross both midnight and a clock change:
 | 0 | Clean: everything was checked, and there's no breach. |
 | 1 | There's at least one breach. |
 | 2 | The command line or the names list is wrong. No report is printed. |
-| 3 | No breach was found, but an entry or a file couldn't be checked. |
+| 3 | No breach was found, but an entry or a file couldn't be checked, or the day has no entry. |
 | 4 | The report couldn't be written. |
+
+## One day
+`--day 2027-01-05` leaves other days' breaches out of the report, the result and the exit code. The
+result line then ends with `This covers 2027-01-05 only.`
+
+- A play's day is the date written in its start, whatever its offset. A repeated play goes by the
+  entry that's shown.
+- A breach is on each day that one of its plays is on. So one that crosses midnight is reported on
+  both days, with all its plays. Give the logs of the days on either side too.
+- Every problem is still listed, whatever its day, and the lines under "Logs:" count whole logs.
+- If no entry has that date, that's one more problem, listed last.
+- A date that isn't real or isn't in that form is refused, and so is a second `--day`.
 
 ## Logs
 A log is CSV in UTF-8, with one entry on each line. Its header names the columns `show`, `artist`,
@@ -107,11 +119,11 @@ These are by design, though each can hide a breach or raise a false alarm.
 - A stand-in date from 1990 to 2099, such as 2000-01-01T00:00:00Z, is taken as real.
 
 ## What's proved, and what's tested
-Proved, for any files, limits and names list, of every run that comes to an exit code from the
+Proved, for any files, limits, names list and day, of every run that comes to an exit code from the
 table above:
 
 **Reading**
-- Every log on the command line is checked, against the limits and the list given there. One that
+- Every log on the command line is checked, against the limits, list and day given there. One that
   can't be read, or has no good header, is a problem.
 - Every row under the header is an entry or a problem with its line number, unless it's blank. A row
   with a digit or a letter from A to Z is never taken for blank.
@@ -130,7 +142,8 @@ table above:
 - An entry counts exactly once toward each artist and album that it leads to, and toward no other. A
   credit leads where its rows do, or else where its two sides do, or else to itself. A shared title
   is one album for each lead.
-- No breach is missed, wherever its window begins and whichever logs its plays are in.
+- No breach is missed, wherever its window begins and whichever logs its plays are in. With
+  `--day`, that goes for each breach with a play on that day, and no other is reported.
 - Every breach has more different plays than the limit, and has exactly the plays of that artist or
   album in one window. None repeats another, or is part of one.
 - A repeated play counts once, and no play is lost or made up. A half-filled copy goes with the
@@ -138,16 +151,19 @@ table above:
 - Logging a full entry again with its artist or title blank leaves every artist and album with the
   same plays, even if what the copy does have is spelled another way that matches. Credits that
   match have the same artists and the same lead.
-- The verdict is clean exactly when there's no breach and no log has a problem.
+- The verdict is clean exactly when there's no breach, no log has a problem and, with `--day`, some
+  entry has that date.
 
 **Reporting**
 - Each breach has a line with its number of plays and their rows in the table, and the table is
   given a row for each of those plays. That has the play's first full entry, or else its first, and
   every place where it's logged under that artist or album.
-- Each problem has a line with its log, its line number and its message.
+- Each problem has a line with its log, its line number and its message. A day that no entry has
+  gets a line too.
 - The last line begins with `Result:`, and has the word "clean" exactly when the verdict is clean.
   No log can make another line begin that way. A name such as Clean Bandit can still put the word
-  elsewhere, so a script should use the exit code or the last line.
+  elsewhere, so a script should use the exit code or the last line. With `--day`, that line ends by
+  saying which day it covers.
 - Exit codes 0, 1 and 3 are the verdict's, and come only once the whole report is written. 2 means
   that the command line or the list was refused, and 4 that writing failed. `--help` also exits with
   0.
@@ -161,18 +177,20 @@ The proofs rely on those of Stet's libraries, and they stop at these jobs, which
   and try every letter of the main alphabets, all the common Han and Hangul characters, and all that
   Unicode lists as quotes, dashes and control characters. "&" and "The" are tried on generated
   names.
-- **Where a credit splits, and which artist is its lead.** Credits are generated in pairs of
-  matching spellings, and rows are compared with a walk of every path.
+- **Where a credit splits, which marks are dropped, and which artist is its lead.** Credits are
+  generated in pairs of matching spellings, and rows are compared with a walk of every path.
 - **That a good list is never refused,** and what a refusal says.
+- **Which dates `--day` accepts.**
 - **The rest of the report:** laying out a table's rows, the headings, when to say that the artists
-  differ, each breach's length of time, the order of the tables, the totals and the wording.
+  differ, each breach's length of time, the order of the tables and the problems, the totals and the
+  wording.
 - **Not crashing.** Indexes and sums that aren't proved safe are checked at run time. A failed check
   ends the run with 101 and no verdict.
 
 The whole command is also compared with a slow model, for its breaches, problems and exit code. The
 generated logs have bad rows, half-filled entries, starts a microsecond either side of a window's
 edge, dates from 1969 to thousands of years ahead, the ends of 1989 and 2099, and a week of plays at
-any moment. They have guests too, and are checked with generated names lists.
+any moment. They have guests too, and are checked with generated names lists and with `--day`.
 
 All the logs are held in memory. 1,500,000 entries, or over eight years of radio, take about 6
 seconds and 0.8 GB. With a 10,000-row list and guests on a quarter of them, that's about 12 seconds.
