@@ -107,6 +107,7 @@ pub fn keep_marked(breaches: [Breach], marks: [Bool]) -> List<Breach> {
   // Breaches can be long and overlap, so their plays aren't searched one by one.
   var marked = List<Size>()
   for at, mark in marks {
+    // `marked` has every marked position so far and no other, in order.
     invariant every i in 0..at {
       if marks[i] { marked.has(i) }
     }

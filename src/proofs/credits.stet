@@ -60,10 +60,7 @@ proof fn direct_is_settled(answer: Answer, rows: Aliases) {
   about is_settled(answer, rows)
   claim if answer.is_direct(rows) { is_settled(answer, rows) }
 
-  if answer.is_direct(rows) {
-    prove Working { answers: [answer] }.shows(answer, rows)
-    prove has_no_rival(answer, rows)
-  }
+  if answer.is_direct(rows) { prove Working { answers: [answer] }.shows(answer, rows) }
 }
 
 proof fn joined_is_settled(answer: Answer, left: Answer, right: Answer, rows: Aliases) {
@@ -100,12 +97,7 @@ proof fn joined_has_no_rival(answer: Answer, left: Answer, right: Answer, rows: 
       are_alike(answer.artists, rival.artists)
     }
   } by {
-    prove host.credit == left.credit and guest.credit == right.credit
-    prove are_alike(left.artists, host.artists)
-    prove are_alike(right.artists, guest.artists)
-    prove are_alike(left.artists + right.artists, host.artists + guest.artists) by {
-      alike_sides_join(left.artists, right.artists, host.artists, guest.artists)
-    }
+    prove are_alike(left.artists + right.artists, host.artists + guest.artists)
   }
 
   prove every working: Working, rival: Answer {
@@ -113,18 +105,6 @@ proof fn joined_has_no_rival(answer: Answer, left: Answer, right: Answer, rows: 
       are_alike(answer.artists, rival.artists)
     }
   } by {
-    prove not rival.is_direct(rows)
     prove every each in working.answers { working.shows(each, rows) }
-    prove working.supports(rival, rows)
   }
-}
-
-proof fn alike_sides_join(
-  a: [Frozen<Name>],
-  b: [Frozen<Name>],
-  c: [Frozen<Name>],
-  d: [Frozen<Name>],
-) {
-  require are_alike(a, c), are_alike(b, d)
-  claim are_alike(a + b, c + d)
 }

@@ -21,7 +21,5 @@ pub proof fn copy_counts_with_its_entry(
   }
 
   prove lead_of(full, artists).size > 0
-  prove lead_of(half, some_artists).size == 0
-    or lead_of(half, some_artists) == lead_of(full, artists)
   prove leads_to(half, some_artists, rule, list, copied.subject())
 }
