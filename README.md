@@ -119,8 +119,10 @@ These are by design, though each can hide a breach or raise a false alarm.
 - A stand-in date from 1990 to 2099, such as 2000-01-01T00:00:00Z, is taken as real.
 
 ## What's proved, and what's tested
-Proved, for any files, limits, names list and day, of every run that comes to an exit code from the
-table above:
+These rules are proved for any files, limits, names list and day, unless the run crashes or is
+stopped. They share one gap: splitting a line into cells, matching names and splitting a credit are
+only tested. A mistake there can count a play toward the wrong name, and so hide a breach or raise a
+false alarm.
 
 **Reading**
 - Every log on the command line is checked, against the limits, list and day given there. One that
@@ -134,18 +136,18 @@ table above:
 - Each entry has its own row's cells, and the moment that RFC 3339 gives its start. None is made up.
 - There's a verdict only if `--names` is given at most once, and its list can be read, has a good
   header, and has only blank and good rows. No row is skipped or made up.
-- A list with a circle gives no verdict. In any other, a name leads to all that its rows lead to,
-  and to nothing else. These two rest on the order in which names are followed, which is checked on
-  every run.
+- A list with a circle gives no verdict. In any other, a name that has rows counts as every name
+  where those rows end, and as nothing else. Both rules rely on following the names in the right
+  order. That order isn't proved, but is checked on every run.
 
 **Counting**
-- An entry counts exactly once toward each artist and album that it leads to, and toward no other. A
-  credit leads where its rows do, or else where its two sides do, or else to itself. A shared title
-  is one album for each lead.
+- An entry counts exactly once toward each of its artists and albums, and toward no other. A credit
+  counts as its rows in the names list say. With no rows, it counts as its two sides do, or as
+  itself if it doesn't split. A shared title is one album for each lead.
 - No breach is missed, wherever its window begins and whichever logs its plays are in. With
   `--day`, that goes for each breach with a play on that day, and no other is reported.
 - Every breach has more different plays than the limit, and has exactly the plays of that artist or
-  album in one window. None repeats another, or is part of one.
+  album in one window. None repeats another breach of that artist or album, or is part of one.
 - A repeated play counts once, and no play is lost or made up. A half-filled copy goes with the
   first full entry that fits, and never makes two full entries one play.
 - Logging a full entry again with its artist or title blank leaves every artist and album with the
@@ -155,9 +157,9 @@ table above:
   entry has that date.
 
 **Reporting**
-- Each breach has a line with its number of plays and their rows in the table, and the table is
-  given a row for each of those plays. That has the play's first full entry, or else its first, and
-  every place where it's logged under that artist or album.
+- Each breach has a line that says how many plays it has, and which rows of the table they are.
+- Each of those plays has a row. It holds the play's first full entry, or else its first, and every
+  place where it's logged under that artist or album. Laying the rows out is only tested.
 - Each problem has a line with its log, its line number and its message. A day that no entry has
   gets a line too.
 - The last line begins with `Result:`, and has the word "clean" exactly when the verdict is clean.
@@ -181,9 +183,8 @@ The proofs rely on those of Stet's libraries, and they stop at these jobs, which
   generated in pairs of matching spellings, and rows are compared with a walk of every path.
 - **That a good list is never refused,** and what a refusal says.
 - **Which dates `--day` accepts.**
-- **The rest of the report:** laying out a table's rows, the headings, when to say that the artists
-  differ, each breach's length of time, the order of the tables and the problems, the totals and the
-  wording.
+- **The rest of the report:** the headings, when to say that the artists differ, each breach's
+  length of time, the order of the tables and the problems, the totals and the wording.
 - **Not crashing.** Indexes and sums that aren't proved safe are checked at run time. A failed check
   ends the run with 101 and no verdict.
 
