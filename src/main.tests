@@ -885,3 +885,63 @@ test "a bad date or a second --day exits with 2, and has no report" with scenari
   outcome = run_with("mon.csv {options}", [("mon.csv", monday)])
   expect outcome.exit_code == 2 and outcome.stdout == "" and outcome.stderr.contains("--day")
 }
+
+test "a guest that has rows stays whole" with scenarios {
+  log = csv_of([
+    "Noon,10 Ft. Ganja Plant,,Track 1,2027-01-05T12:00:00Z",
+    "Noon,Sting feat. 10 Ft. Ganja Plant,,Track 2,2027-01-05T12:10:00Z",
+    "Noon,Drake (feat. 10 Ft. Ganja Plant feat. Rihanna),,Track 3,2027-01-05T12:20:00Z",
+  ])
+
+  list = names_csv_of(["artist,10 Ft. Ganja Plant,10 Ft. Ganja Plant"])
+
+  outcome = run_with("--names names.csv log.csv", [("log.csv", log), ("names.csv", list)])
+  expect outcome == CommandResult {
+    exit_code: 1,
+    stdout: """
+      Artist "10 Ft. Ganja Plant" went over the limit of 2 in three hours:
+        Breach: 3 plays in 0h 20m 00s (#1 to #3)
+          #  Start                 Artist                                          Title    Album  Show  Logged at
+          1  2027-01-05T12:00:00Z  10 Ft. Ganja Plant                              Track 1         Noon  log.csv:2
+          2  2027-01-05T12:10:00Z  Sting feat. 10 Ft. Ganja Plant                  Track 2         Noon  log.csv:3
+          3  2027-01-05T12:20:00Z  Drake (feat. 10 Ft. Ganja Plant feat. Rihanna)  Track 3         Noon  log.csv:4
+
+      Logs:
+        log.csv: 3 entries checked (3 with no album)
+
+      Result: 1 breach.
+
+      """,
+  }
+}
+
+test "a guest that begins with the word costs the lead nothing, if it has rows" with scenarios {
+  log = csv_of([
+    "Noon,Drake,,Track 1,2027-01-05T12:00:00Z",
+    "Noon,Drake,,Track 2,2027-01-05T12:10:00Z",
+    "Noon,Drake (feat. FT Island),,Track 3,2027-01-05T12:20:00Z",
+    "Noon,Island,,Track 4,2027-01-05T12:30:00Z",
+    "Noon,Island,,Track 5,2027-01-05T12:40:00Z",
+  ])
+
+  list = names_csv_of(["artist,FT Island,FT Island"])
+
+  outcome = run_with("--names names.csv log.csv", [("log.csv", log), ("names.csv", list)])
+  expect outcome == CommandResult {
+    exit_code: 1,
+    stdout: """
+      Artist "Drake" went over the limit of 2 in three hours:
+        Breach: 3 plays in 0h 20m 00s (#1 to #3)
+          #  Start                 Artist                   Title    Album  Show  Logged at
+          1  2027-01-05T12:00:00Z  Drake                    Track 1         Noon  log.csv:2
+          2  2027-01-05T12:10:00Z  Drake                    Track 2         Noon  log.csv:3
+          3  2027-01-05T12:20:00Z  Drake (feat. FT Island)  Track 3         Noon  log.csv:4
+
+      Logs:
+        log.csv: 5 entries checked (5 with no album)
+
+      Result: 1 breach.
+
+      """,
+  }
+}
