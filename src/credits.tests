@@ -1,3 +1,6 @@
+import ./helpers { names_csv_of }
+import ./name_list
+
 fn sides_of(credit: Str) -> List<Text> {
   if split(Name(credit)) is some((host, guest)) { [host.written, guest.written] } else { [credit] }
 }
@@ -137,4 +140,93 @@ test "any two names can be joined and split again" (host: Text, guest: Text) {
   if split(Name("x {plain[1]}")) is not none { return }
 
   expect sides_of("{plain[0]} feat. {plain[1]}") == plain
+}
+
+// The tests below put credits together from names whose artists they know.
+
+// Each of these stays whole by itself, with no rows.
+table Unlisted | written: Str {
+  drake        | "Drake"
+  little_feat  | "Little Feat"
+  feat_the     | "Little Feat, The"
+  the_the      | "The The"
+  dashes       | "-M-"
+  duo          | "Simon and Garfunkel"
+  round        | "Nirvana (UK)"
+  square       | "[spunge]"
+}
+
+table Word  | written: Str {
+  feat      | "feat."
+  ft        | "FT"
+  featuring | "Featuring"
+}
+
+// A listed name has any number of the words in it, each with or without other text before it.
+type Act = unlisted(Unlisted) | listed(InnerWords)
+type InnerWords = List<(Bool, Word)> where it.size <= 3
+
+table Brackets | opening: Str | closing: Str {
+  bare         | ""           | ""
+  round        | "("          | ")"
+  square       | "[ "         | " ]"
+  wide_round   | "（"         | "）"
+  wide_square  | "［"         | "］"
+}
+
+data Guest {
+  act: Act,
+  word: Word,
+  has_comma: Bool,
+  brackets: Brackets,
+  holds_the_rest: Bool,  // the later guests are inside its brackets too
+}
+
+type Guests = List<Guest> where it.size <= 5
+
+// A listed name ends with its place in the credit, so that no other row takes in part of it.
+fn Act.written(self, place: Int) -> Text {
+  match self {
+    :unlisted(name) => name.written
+    :listed(words) => {
+      parts = words.map(((has_text, word)) => "{if has_text { "10 " } else { "" }}{word.written} ")
+      "{parts.join("")}Plant {place}"
+    }
+  }
+}
+
+fn credit_of(lead: Act, guests: [Guest]) -> Text {
+  var credit = lead.written(0), ending = ""
+  for at, guest in guests {
+    if guest.has_comma { credit += "," }
+    credit += " {guest.brackets.opening}{guest.word.written} {guest.act.written(at + 1)}"
+    if guest.holds_the_rest {
+      ending = guest.brackets.closing + ending
+    } else {
+      credit += guest.brackets.closing
+    }
+  }
+
+  credit + ending
+}
+
+fn artists_in(credit: Str, rows: [Text] = []) -> List<Text> {
+  list = name_list.parse(names_csv_of(rows.map(row => row[..])))
+  artists_of(Frozen.of(Name(credit)), list.artists).map(artist => artist.written)
+}
+
+test "the lead and each guest count as they do by themselves" (lead: Act, guests: Guests) {
+  acts = [lead] + guests.map(guest => guest.act)
+  var rows = List<Text>(), expected = List<Text>()
+  for place, act in acts {
+    if act is :listed(_) { rows.push("artist,{act.written(place)},Band {place}") }
+    expected.push(if act is :listed(_) { "Band {place}" } else { act.written(place) })
+  }
+
+  for place, act in acts {
+    expect artists_in(act.written(place), rows) == [expected[place]]
+  }
+
+  first_spellings = expected.group_by(name => names.key(name)).map((_, spellings) => spellings[0])
+  expect artists_in(credit_of(lead, guests), rows) == first_spellings
 }
