@@ -1,11 +1,7 @@
 # Notes
 
 ## Open questions
-- Which day has a breach that crosses midnight? The ticket narrows the check to "that day's plays",
-  but counting only those would miss it on both days, against rule 1. For now it's a breach of each
-  day that one of its plays is on, and is shown whole. So it's reported on two mornings.
-- Should `--day` leave out other days' problems too? For now it doesn't, by rules 5 and 9, so an old
-  bad row keeps every day from being called clean until it's mended.
+None.
 
 ## Rules that must always hold
 1. No breach is missed. Three hours of real time can begin at any moment, and cross shows, log
@@ -26,6 +22,7 @@
 12. A names list that can't be wholly understood never gives a verdict.
 13. With any names list, no breach is missed, and each one that's reported is real.
 14. A day that no entry has is never called clean.
+15. A guest that has rows counts as it does by itself, unless other rows take in more of the credit.
 
 ## Other rules
 - There's one verdict for the whole run, and none for each log. An entry that can't be placed might

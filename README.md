@@ -66,7 +66,7 @@ stand for the T, and the offset can be `-0500` or `-05`). A time with no offset,
 - A credit or album that has rows of its kind counts toward each row's "counts as", in place of
   itself. Such a credit isn't split.
 - A "counts as" is never split, but its own rows are followed in turn. A row whose two names match
-  keeps that name, which is how "10 Ft. Ganja Plant" stays whole.
+  keeps that name, which is how "10 Ft. Ganja Plant" stays whole, by itself or as a guest.
 - Once album rows are followed, a "shared" title is a separate album for each lead. An entry with a
   blank artist counts toward none of those.
 
@@ -83,13 +83,13 @@ The list is refused, with its name and any line on standard error, if:
   matches the word "and", with or without spaces around it, but "+" and "'n'" don't. One closing
   ", The" is ignored, and then one opening "The", unless nothing would be left. So "The Beatles",
   "Beatles" and "Beatles, The" are one name. Other words count.
-- **Guests.** An entry's artist is a credit. It splits at the last word "feat", "ft" or "featuring"
-  that has a name on both sides, and a full stop after that word and brackets around it are dropped.
-  So is one comma, or one dash with a space before it, at the end of the first side. Each side is a
-  credit in turn, and the play counts toward both. So "Little Feat (ft. Bonnie Raitt)" is Little
-  Feat and Bonnie Raitt, "Drake - feat. Rihanna" counts toward Drake, and "-M- feat. Sting" toward
-  "-M-". An entry's lead is the first artist that it counts toward, in the credit's order and then
-  the list's.
+- **Guests.** An entry's artist is a credit. It can split at a word "feat", "ft" or "featuring" that
+  has a name on both sides. It splits at the first of those whose guest's side has artist rows, or
+  else at the last. A full stop after that word and brackets around it are dropped. So is one comma,
+  or one dash with a space before it, at the end of the first side. Each side is a credit in turn,
+  and the play counts toward both. So "Little Feat (ft. Bonnie Raitt)" is Little Feat and Bonnie
+  Raitt, "Drake - feat. Rihanna" counts toward Drake, and "-M- feat. Sting" toward "-M-". An entry's
+  lead is the first artist that it counts toward, in the credit's order and then the list's.
 - **Repeats.** An artist's entries with the same moment and title are one play, however they're
   credited. An album's have to have the same lead too. The same track at another moment is another
   play.
@@ -111,6 +111,8 @@ These are by design, though each can hide a breach or raise a false alarm.
 - "&" and commas don't split a credit, so "Drake & 21 Savage" is one name unless it has rows. Titles
   aren't searched for guests, so "Wait for U (feat. Drake)" doesn't count toward Drake.
 - A name such as "10 Ft. Ganja Plant" or "Little Feat & Friends" is split unless it has rows.
+- "Drake feat. FT Island" can't be told from "Little Feat ft. Rihanna". Unless "FT Island" has rows,
+  it counts toward "Drake feat." and "Island", and not toward Drake.
 - A name that an export garbled is another name.
 - Letters that only look accented, such as Swedish å, match the plain letter.
 - Starts that differ, even by a second, are two plays.

@@ -12,8 +12,9 @@ pub data Circle { row: Row }
 // Where a name's rows end. Many names can share one long list.
 type Ends = Frozen<List<Frozen<Name>>>
 
-pub type Aliases { ends: Map<Text, Ends> }
+pub type Aliases { ends: Map<Text, Ends>, pub readonly max_key_size: Int }
   claim every _, found in @ends { names.are_distinct(found.value) }
+  claim every key, _ in @ends { key.size <= @max_key_size }
 
 pub spec fn Aliases.has_rows(self, name: Text) -> Bool { @ends.has(name) }
 
@@ -55,7 +56,7 @@ pub spec fn is_circle(path: [Row], rows: [Row]) -> Bool {
 pub fn Aliases.empty() -> Aliases {
   claim result.obeys([])
 
-  Aliases { ends: Map() }
+  Aliases { ends: Map(), max_key_size: 0 }
 }
 
 // Each name is followed once, after those that its rows lead to, so a long chain costs no more
@@ -78,7 +79,8 @@ pub fn Aliases.of(rows: [Row]) -> Aliases {
   ends = follow_in_order(order, by_name)
   if not rows.all(row => ends.has(row.name.key)) { panic("the order has every name") }
 
-  aliases = Aliases { ends }
+  max_key_size = order.map(key => key.size).max() else 0
+  aliases = Aliases { ends, max_key_size }
   proof rows_are_obeyed(aliases, rows, order, by_name)
   proof no_circle_is_left(aliases, rows, order, by_name)
   aliases

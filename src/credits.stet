@@ -15,7 +15,7 @@ pub fn artists_of(credit: Frozen<Name>, rows: Aliases) -> List<Frozen<Name>> {
         false
       } else if rows.has_rows(credit.key) {
         rows.leads(credit.key, artist)
-      } else if split(credit) is some((host, guest)) {
+      } else if split(credit, rows) is some((host, guest)) {
         names.has_key(artists_of(Frozen.of(host), rows), artist)
           or names.has_key(artists_of(Frozen.of(guest), rows), artist)
       } else {
@@ -28,7 +28,7 @@ pub fn artists_of(credit: Frozen<Name>, rows: Aliases) -> List<Frozen<Name>> {
 
   if credit.key.is_empty() { return [] }
   if rows.follow(credit) is some(listed) { return listed }
-  (host, guest) = split(credit) else return [credit]
+  (host, guest) = split(credit, rows) else return [credit]
   spec left = Answer { credit: host.key, artists: artists_of(Frozen.of(host), rows) }
   spec right = Answer { credit: guest.key, artists: artists_of(Frozen.of(guest), rows) }
   artists = names.distinct(artists_of(Frozen.of(host), rows) + artists_of(Frozen.of(guest), rows))
@@ -51,12 +51,13 @@ pub proof fn spelling_is_ignored(one: Frozen<Name>, other: Frozen<Name>, rows: A
 // A quick test, which most credits fail.
 pub fn may_split(key: Str) -> Bool { key.contains("feat") or key.contains("ft") }
 
-// Splits at the last "feat", "ft" or "featuring" that has a name on both sides.
+// Splits at a "feat", "ft" or "featuring" that has a name on both sides: the first whose guest has
+// rows, or else the last.
 // - The key decides, so that credits that match always have sides that match. The sides are spelled
 //   as logged, unless that would make other names of them.
-fn split(credit: Name) -> (Name, Name)? {
-  (host, guest) = try split_key(credit.key)
-  if split_spelling(credit.written) is some(logged)
+fn split(credit: Name, rows: Aliases) -> (Name, Name)? {
+  (host, guest) = try split_key(credit.key, rows)
+  if split_spelling(credit.written, rows) is some(logged)
       and logged.0.key == host.key
       and logged.1.key == guest.key {
     return logged
@@ -65,12 +66,12 @@ fn split(credit: Name) -> (Name, Name)? {
   (host, guest)
 }
 
-fn split_key(key: Str) -> (Name, Name)? {
-  if may_split(key) { split_spelling(names.plain_spelling(key)) } else { none }
+fn split_key(key: Str, rows: Aliases) -> (Name, Name)? {
+  if may_split(key) { split_spelling(names.plain_spelling(key), rows) } else { none }
 }
 
-fn split_spelling(credit: Str) -> (Name, Name)? {
-  var rest = credit
+fn split_spelling(credit: Str, rows: Aliases) -> (Name, Name)? {
+  var rest = credit, sides: (Name, Name)? = none
   while not rest.is_empty() {
     (through_word, _) = unicode.split_suffix_where(rest, char => not is_in_word(char))
     (before, word) = unicode.split_suffix_where(through_word, char => is_in_word(char))
@@ -78,12 +79,18 @@ fn split_spelling(credit: Str) -> (Name, Name)? {
     if names.key(word) is not "feat" | "ft" | "featuring" { continue }
 
     (host, guest) = without_brackets(before, without_full_stop(credit[through_word.size..]))
-    if are_names(host, guest) {
-      return (Name(unicode.trim(without_joining_mark(host))), Name(unicode.trim(guest)))
+    if not are_names(host, guest) { continue }
+
+    guest_name = Name(unicode.trim(guest))
+    if sides is none or rows.follow(guest_name) is not none {
+      sides = (Name(unicode.trim(without_joining_mark(host))), guest_name)
     }
+
+    // An earlier word's guest would be too long to have rows.
+    if guest_name.key.size > rows.max_key_size { break }
   }
 
-  none
+  sides
 }
 
 // An accent or an invisible character reads as nothing, so it doesn't end a word.

@@ -2,7 +2,13 @@ import ./helpers { names_csv_of }
 import ./name_list
 
 fn sides_of(credit: Str) -> List<Text> {
-  if split(Name(credit)) is some((host, guest)) { [host.written, guest.written] } else { [credit] }
+  (host, guest) = split(Name(credit), Aliases.empty()) else return [credit]
+  [host.written, guest.written]
+}
+
+fn artists_in(credit: Str, rows: [Text] = []) -> List<Text> {
+  list = name_list.parse(names_csv_of(rows.map(row => row[..])))
+  artists_of(Frozen.of(Name(credit)), list.artists).map(artist => artist.written)
 }
 
 test "a credit splits at each of the words, in any case, and in brackets or not" {
@@ -17,12 +23,23 @@ test "it splits at the last word that has a name on both sides" {
     ("Bonnie Raitt (feat. Little Feat)", "Bonnie Raitt", "Little Feat"),
     ("A featuring B feat. Little Feat", "A featuring B", "Little Feat"),
     ("Ft. Worth Symphony ft. B", "Ft. Worth Symphony", "B"),
+    ("Drake feat. FT Island", "Drake feat.", "Island"),
     ("Drake(feat.Rihanna)", "Drake", "Rihanna"),
     ("!!! feat. ?", "!!!", "?"),
     ("The The feat. The The", "The The", "The The"),
   )
 
   expect sides_of(credit) == [host, guest]
+}
+
+test "but first at the first word whose guest has rows" {
+  rows: List<Text> = ["artist,C,One", "artist,B ft C,Two", "artist,A ft B,Duo", "album,Y ft Z,Hits"]
+  expect artists_in("A ft B ft C", rows) == ["A", "Two"]
+  expect artists_in("X (ft The B FT Ć) ft Y", rows) == ["X", "Two", "Y"]
+  expect artists_in("A ft B ft X", rows) == ["Duo", "X"]
+  expect artists_in("Little Feat ft C", rows) == ["Little Feat", "One"]
+  expect artists_in("X ft Y ft Z", rows) == ["X", "Y", "Z"]
+  expect artists_in("The ft B ft C", rows) == ["The ft B", "One"]
 }
 
 test "anything else stays whole" {
@@ -44,7 +61,7 @@ test "anything else stays whole" {
     "Crosby, Stills and Nash",
   )
 
-  expect split(Name(credit)) is none
+  expect split(Name(credit), Aliases.empty()) is none
 }
 
 test "only the brackets around the word are dropped" {
@@ -137,7 +154,7 @@ test "credits that match have sides that match" (pieces: List<Piece>, has_the: (
 
 test "any two names can be joined and split again" (host: Text, guest: Text) {
   plain = [host, guest].map(name => "a{name.replace("(", "").replace("[", "")}z")
-  if split(Name("x {plain[1]}")) is not none { return }
+  if split(Name("x {plain[1]}"), Aliases.empty()) is not none { return }
 
   expect sides_of("{plain[0]} feat. {plain[1]}") == plain
 }
@@ -208,11 +225,6 @@ fn credit_of(lead: Act, guests: [Guest]) -> Text {
   }
 
   credit + ending
-}
-
-fn artists_in(credit: Str, rows: [Text] = []) -> List<Text> {
-  list = name_list.parse(names_csv_of(rows.map(row => row[..])))
-  artists_of(Frozen.of(Name(credit)), list.artists).map(artist => artist.written)
 }
 
 test "the lead and each guest count as they do by themselves" (lead: Act, guests: Guests) {
