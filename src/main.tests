@@ -945,3 +945,31 @@ test "a guest that begins with the word costs the lead nothing, if it has rows" 
       """,
   }
 }
+
+test "a guest's opening The is no artist" with scenarios {
+  log = csv_of([
+    "Noon,The Ft. Worth Symphony,,Track 1,2027-01-05T12:00:00Z",
+    "Noon,The Ft. Worth Symphony,,Track 2,2027-01-05T12:10:00Z",
+    "Noon,Sting feat. The Ft. Worth Symphony,,Track 3,2027-01-05T12:20:00Z",
+    "Noon,The The,,Track 4,2027-01-05T12:30:00Z",
+    "Noon,The The,,Track 5,2027-01-05T12:40:00Z",
+  ])
+
+  expect run_with("log.csv", [("log.csv", log)]) == CommandResult {
+    exit_code: 1,
+    stdout: """
+      Artist "The Ft. Worth Symphony" went over the limit of 2 in three hours:
+        Breach: 3 plays in 0h 20m 00s (#1 to #3)
+          #  Start                 Artist                              Title    Album  Show  Logged at
+          1  2027-01-05T12:00:00Z  The Ft. Worth Symphony              Track 1         Noon  log.csv:2
+          2  2027-01-05T12:10:00Z  The Ft. Worth Symphony              Track 2         Noon  log.csv:3
+          3  2027-01-05T12:20:00Z  Sting feat. The Ft. Worth Symphony  Track 3         Noon  log.csv:4
+
+      Logs:
+        log.csv: 5 entries checked (5 with no album)
+
+      Result: 1 breach.
+
+      """,
+  }
+}
