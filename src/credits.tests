@@ -167,6 +167,8 @@ table Unlisted | written: Str {
   little_feat  | "Little Feat"
   feat_the     | "Little Feat, The"
   the_the      | "The The"
+  the_ft       | "The Ft. Worth Symphony"
+  the_round_ft | "THÉ (Ft. Knox) Five"
   dashes       | "-M-"
   duo          | "Simon and Garfunkel"
   round        | "Nirvana (UK)"
