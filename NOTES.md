@@ -45,7 +45,8 @@ None.
 - "Feat", "ft" and "featuring" are words in the same way, and match as names do, so "Drake
   feat.Rihanna" splits. A full stop right after any of the three goes with it.
 - By rule 8, an opening "The" or a closing ", The" isn't a side of a credit. So "The Ft. Worth
-  Symphony" and "Little Feat, The" stay whole.
+  Symphony" and "Little Feat, The" stay whole, as guests too. A "The" that a bracket closes off opens
+  no name, so "A (feat. The) feat. B" has two guests.
 - When a credit splits, every bracket that's open at that word is dropped, and so is the one that
   closes it, if any. So "A (feat. B feat. C)" is A, B and C, and "A (feat. B) & C" is A and "B & C".
 - The comma or dash that's dropped from a first side matches as names do, so it may be "，", "–" or

@@ -71,15 +71,13 @@ fn split_key(key: Str, rows: Aliases) -> (Name, Name)? {
 }
 
 fn split_spelling(credit: Str, rows: Aliases) -> (Name, Name)? {
-  var rest = credit, sides: (Name, Name)? = none
-  while not rest.is_empty() {
-    (through_word, _) = unicode.split_suffix_where(rest, char => not is_in_word(char))
-    (before, word) = unicode.split_suffix_where(through_word, char => is_in_word(char))
-    rest = before
-    if names.key(word) is not "feat" | "ft" | "featuring" { continue }
+  var sides: (Name, Name)? = none
+  for joint in reverse joints_in(credit) {
+    (host, guest) = without_brackets(credit[..joint.start], credit[joint.end..])
 
-    (host, guest) = without_brackets(before, without_full_stop(credit[through_word.size..]))
-    if not are_names(host, guest) { continue }
+    // A side isn't a name if matching would ignore it, like the last of "Little Feat, The". That
+    // shows when it's put beside a name, here "x".
+    if names.key("x {guest}") == "x" { continue }
 
     guest_name = Name(unicode.trim(guest))
     if sides is none or rows.follow(guest_name) is not none {
@@ -91,6 +89,36 @@ fn split_spelling(credit: Str, rows: Aliases) -> (Name, Name)? {
   }
 
   sides
+}
+
+// Where a "feat", "ft" or "featuring" is in a credit, with any full stop after it.
+data Joint { start: Int, end: Int }
+
+// Finds those that come after a name. An opening "The" isn't one, whether it's the credit's or a
+// guest's, as in "Sting feat. The Ft. Worth Symphony".
+fn joints_in(credit: Str) -> List<Joint> {
+  var joints = List<Joint>(), rest = credit, side_start = 0
+  while not rest.is_empty() {
+    (_, from_word) = unicode.split_prefix_where(rest, char => not is_in_word(char))
+    (word, after) = unicode.split_prefix_where(from_word, char => is_in_word(char))
+    rest = without_full_stop(after)
+    if names.key(word) is not "feat" | "ft" | "featuring" { continue }
+
+    joint = Joint { start: credit.size - from_word.size, end: credit.size - rest.size }
+    (side, _) = without_brackets(credit[side_start..joint.start], "")
+    is_after_name = match names.key("x {side} x") {
+      "x the x" => false
+      "x x" => not joints.is_empty()  // as in "Little Feat ft. Rihanna"
+      else => true
+    }
+
+    if not is_after_name { continue }
+    joints.push(joint)
+    (gap, _) = unicode.split_prefix_where(rest, char => names.reading(char) is "" | " " | ")" | "]")
+    side_start = joint.end + gap.size
+  }
+
+  joints
 }
 
 // An accent or an invisible character reads as nothing, so it doesn't end a word.
@@ -151,10 +179,4 @@ fn without_brackets(before: Str, after: Str) -> (Text, Text) {
   }
 
   (host.map(char => "{char}").join(""), guest)
-}
-
-// A side isn't a name if matching would ignore it, like those of "The Ft. Worth Symphony" and
-// "Little Feat, The". That shows when it's put beside a name, here "x".
-fn are_names(host: Str, guest: Str) -> Bool {
-  names.key("{host} x") != "x" and names.key("x {guest}") != "x"
 }

@@ -42,6 +42,20 @@ test "but first at the first word whose guest has rows" {
   expect artists_in("The ft B ft C", rows) == ["The ft B", "One"]
 }
 
+test "a guest's opening The isn't a side, but any other The is part of one" {
+  (credit, host, guest) = each(
+    ("A feat. The Ft. B", "A", "The Ft. B"),
+    ("A (feat.) The Ft. B", "A", "The Ft. B"),
+    ("A feat. (The Ft. B)", "A", "(The Ft. B)"),
+    ("A feat. The The ft. B", "A feat. The The", "B"),
+    ("A (feat. The) ft. B", "A (feat. The)", "B"),
+    ("Little Feat, The ft. B", "Little Feat, The", "B"),
+    ("Ft. The ft. B", "Ft. The", "B"),
+  )
+
+  expect sides_of(credit) == [host, guest]
+}
+
 test "anything else stays whole" {
   credit = each(
     "",
