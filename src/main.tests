@@ -973,3 +973,47 @@ test "a guest's opening The is no artist" with scenarios {
       """,
   }
 }
+
+test "a bracket may touch the lead" with scenarios {
+  log = csv_of([
+    "Noon,Drake,,Track 1,2027-01-05T12:00:00Z",
+    "Noon,Rihanna,,Track 2,2027-01-05T12:10:00Z",
+    "Noon,Drake(feat. Rihanna feat. Future),,Track 3,2027-01-05T12:20:00Z",
+    `Noon,"Drake[ft. Rihanna, ft. Sting]",,Track 4,2027-01-05T12:30:00Z`,
+    "Noon,The The,,Track 5,2027-01-05T12:40:00Z",
+    "Noon,The The,,Track 6,2027-01-05T12:50:00Z",
+    "Noon,The The(feat. Sting),,Track 7,2027-01-05T13:00:00Z",
+  ])
+
+  expect run_with("log.csv", [("log.csv", log)]) == CommandResult {
+    exit_code: 1,
+    stdout: """
+      Artist "Drake" went over the limit of 2 in three hours:
+        Breach: 3 plays in 0h 30m 00s (#1 to #3)
+          #  Start                 Artist                             Title    Album  Show  Logged at
+          1  2027-01-05T12:00:00Z  Drake                              Track 1         Noon  log.csv:2
+          2  2027-01-05T12:20:00Z  Drake(feat. Rihanna feat. Future)  Track 3         Noon  log.csv:4
+          3  2027-01-05T12:30:00Z  Drake[ft. Rihanna, ft. Sting]      Track 4         Noon  log.csv:5
+
+      Artist "Rihanna" went over the limit of 2 in three hours:
+        Breach: 3 plays in 0h 20m 00s (#1 to #3)
+          #  Start                 Artist                             Title    Album  Show  Logged at
+          1  2027-01-05T12:10:00Z  Rihanna                            Track 2         Noon  log.csv:3
+          2  2027-01-05T12:20:00Z  Drake(feat. Rihanna feat. Future)  Track 3         Noon  log.csv:4
+          3  2027-01-05T12:30:00Z  Drake[ft. Rihanna, ft. Sting]      Track 4         Noon  log.csv:5
+
+      Artist "The The" went over the limit of 2 in three hours:
+        Breach: 3 plays in 0h 20m 00s (#1 to #3)
+          #  Start                 Artist                Title    Album  Show  Logged at
+          1  2027-01-05T12:40:00Z  The The               Track 5         Noon  log.csv:6
+          2  2027-01-05T12:50:00Z  The The               Track 6         Noon  log.csv:7
+          3  2027-01-05T13:00:00Z  The The(feat. Sting)  Track 7         Noon  log.csv:8
+
+      Logs:
+        log.csv: 7 entries checked (7 with no album)
+
+      Result: 3 breaches.
+
+      """,
+  }
+}
