@@ -212,6 +212,7 @@ data Guest {
   word: Word,
   has_comma: Bool,
   brackets: Brackets,
+  touches: Bool,         // there's no space before its opening bracket
   holds_the_rest: Bool,  // the later guests are inside its brackets too
 }
 
@@ -232,7 +233,8 @@ fn credit_of(lead: Act, guests: [Guest]) -> Text {
   var credit = lead.written(0), ending = ""
   for at, guest in guests {
     if guest.has_comma { credit += "," }
-    credit += " {guest.brackets.opening}{guest.word.written} {guest.act.written(at + 1)}"
+    if guest.brackets is :bare or not guest.touches { credit += " " }
+    credit += "{guest.brackets.opening}{guest.word.written} {guest.act.written(at + 1)}"
     if guest.holds_the_rest {
       ending = guest.brackets.closing + ending
     } else {
