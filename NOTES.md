@@ -49,6 +49,8 @@ None.
   no name, so "A (feat. The) feat. B" has two guests.
 - When a credit splits, every bracket that's open at that word is dropped, and so is the one that
   closes it, if any. So "A (feat. B feat. C)" is A, B and C, and "A (feat. B) & C" is A and "B & C".
+- By rule 8, "The(feat. B)" is the same credit as "The The(feat. B)". So it splits too, though "The
+  (feat. B)" stays whole. Its sides are spelled in lower case.
 - The comma or dash that's dropped from a first side matches as names do, so it may be "，", "–" or
   "~", and "A &- feat. B" has the space of "A & - feat. B". It goes after the brackets do, so
   "Drake, (feat. Rihanna)" counts toward Drake. It stays if it's the whole side, so ", feat.

@@ -85,11 +85,13 @@ The list is refused, with its name and any line on standard error, if:
   "Beatles" and "Beatles, The" are one name. Other words count.
 - **Guests.** An entry's artist is a credit. It can split at a word "feat", "ft" or "featuring" that
   has a name on both sides. It splits at the first of those whose guest's side has artist rows, or
-  else at the last. A full stop after that word and brackets around it are dropped. So is one comma,
-  or one dash with a space before it, at the end of the first side. Each side is a credit in turn,
-  and the play counts toward both. So "Little Feat (ft. Bonnie Raitt)" is Little Feat and Bonnie
-  Raitt, "Drake - feat. Rihanna" counts toward Drake, and "-M- feat. Sting" toward "-M-". An entry's
-  lead is the first artist that it counts toward, in the credit's order and then the list's.
+  else at the last. A full stop after that word is dropped, and so is one comma, or one dash with a
+  space before it, at the end of the first side. Each side is a credit in turn, and the play counts
+  toward both. So "Little Feat (ft. Bonnie Raitt)" is Little Feat and Bonnie Raitt, "Drake - feat.
+  Rihanna" counts toward Drake, and "-M- feat. Sting" toward "-M-". An entry's lead is the first
+  artist that it counts toward, in the credit's order and then the list's.
+- **Brackets** around that word are dropped, with or without a space before them. They may be round
+  or square, and full-width too.
 - **Repeats.** An artist's entries with the same moment and title are one play, however they're
   credited. An album's have to have the same lead too. The same track at another moment is another
   play.

@@ -67,7 +67,11 @@ fn split(credit: Name, rows: Aliases) -> (Name, Name)? {
 }
 
 fn split_key(key: Str, rows: Aliases) -> (Name, Name)? {
-  if may_split(key) { split_spelling(names.plain_spelling(key), rows) } else { none }
+  if not may_split(key) { return none }
+
+  // A "the" that a bracket touches opens no name. It's what matching leaves of "The The".
+  opening = if key.starts_with("the(") or key.starts_with("the[") { "the " } else { "" }
+  split_spelling(opening + names.plain_spelling(key), rows)
 }
 
 fn split_spelling(credit: Str, rows: Aliases) -> (Name, Name)? {
@@ -161,7 +165,10 @@ fn without_brackets(before: Str, after: Str) -> (Text, Text) {
     }
   }
 
-  for at in reverse opened { _ = host.remove(at) }
+  // A bracket may be all that parts two words.
+  for at in reverse opened {
+    if at > 0 and names.reading(host[at - 1]) != " " { host[at] = ' ' } else { _ = host.remove(at) }
+  }
 
   var guest = "", unclosed = opened.size, depth = 0
   for char in after.chars {

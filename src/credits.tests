@@ -84,6 +84,9 @@ test "only the brackets around the word are dropped" {
     ("A (feat. B (UK))", "A", "B (UK)"),
     ("A (feat. B) [feat. C]", "A (feat. B)", "C"),
     ("A (feat. B feat. C)", "A feat. B", "C"),
+    ("A(feat. B feat. C)", "A feat. B", "C"),
+    ("A (Remix feat. B)", "A Remix", "B"),
+    ("The(UK) feat. B", "The(UK)", "B"),
     ("A (feat. B) & C", "A", "B & C"),
     ("A (feat. B", "A", "B"),
     ("Sunn O))) feat. Sunn O)))", "Sunn O)))", "Sunn O)))"),
@@ -135,6 +138,11 @@ test "the word and its marks may be typed in any way that matches" {
 test "dropping a bracket doesn't make a second The count" {
   credit = each("(The A ft B, The)", "The (The A ft B, The), The")
   expect sides_of(credit).map(side => names.key(side)) == ["a", "b"]
+}
+
+test "a The that a bracket touches is a name, however the credit is spelled" {
+  credit = each("The The(feat. B)", "The The［ feat. B］", "The(feat. B), The", "The(feat. B)")
+  expect sides_of(credit).map(side => names.key(side)) == ["the", "b"]
 }
 
 // Each pair is two ways to type one thing.
