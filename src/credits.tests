@@ -268,3 +268,28 @@ test "the lead and each guest count as they do by themselves" (lead: Act, guests
   first_spellings = expected.group_by(name => names.key(name)).map((_, spellings) => spellings[0])
   expect artists_in(credit_of(lead, guests), rows) == first_spellings
 }
+
+// A name's own brackets: a pair of either shape, or one that only closes, as in "Sunn O)))".
+type OwnBracket = round_pair | square_pair | stray
+type BracketedNames = List<List<OwnBracket>> where 1 <= it.size <= 4
+
+test "guests keep their own brackets inside those of the other shape" (drawn: BracketedNames) {
+  (opening, closing, stray) = each(("[", "]", ")"), ("(", ")", "]"), ("［", "］", "）"))
+  var guests = List<Text>()
+  for place, own in drawn {
+    marks = own.first_items(6).map(bracket => match bracket {
+      :round_pair => "(UK)"
+      :square_pair => " [US]"
+      :stray => stray
+    })
+
+    guests.push("Sunn {place}{marks.join("")}")
+  }
+
+  together = "Boris {opening}feat. {guests.join(" ft ")}{closing}"
+  apart = "Boris" + guests.map(guest => "{opening}feat. {guest}{closing}").join("")
+  for credit in [together, apart] {
+    expect artists_in(credit) == ["Boris"] + guests
+    expect artists_in("{credit} feat. Drake") == ["Boris"] + guests + ["Drake"]
+  }
+}
