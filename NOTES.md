@@ -1,7 +1,9 @@
 # Notes
 
 ## Open questions
-None.
+- Which ")" closes "Boris (feat. Sunn O))) feat. Merzbow)"? Rule 15 would have it be the last, if
+  either guest has rows. But brackets alone can't tell it from "Boris (feat. Merzbow) feat. Sunn
+  O)))", and rows only choose the word. For now it's the first, and README.md gives that limit.
 
 ## Rules that must always hold
 1. No breach is missed. Three hours of real time can begin at any moment, and cross shows, log
@@ -49,6 +51,8 @@ None.
   no name, so "A (feat. The) feat. B" has two guests.
 - When a credit splits, every bracket that's open at that word is dropped, and so is the one that
   closes it, if any. So "A (feat. B feat. C)" is A, B and C, and "A (feat. B) & C" is A and "B & C".
+- A bracket that closes a later one of its own shape closes no other. So in "A (feat. B] (feat. C)",
+  the "]" closes the first "(".
 - By rule 8, "The(feat. B)" is the same credit as "The The(feat. B)". So it splits too, though "The
   (feat. B)" stays whole. Its sides are spelled in lower case.
 - The comma or dash that's dropped from a first side matches as names do, so it may be "，", "–" or

@@ -156,34 +156,60 @@ fn without_joining_mark(host: Str) -> Str {
 
 // Drops each bracket that `before` leaves open, and the one in `after` that closes it.
 fn without_brackets(before: Str, after: Str) -> (Text, Text) {
-  var host = before.char_list(), opened = List<Size>()
-  for at, char in host {
-    match names.reading(char) {
-      "(" | "[" => opened.push(at)
-      ")" | "]" => _ = opened.pop()
-      else => {}
-    }
-  }
+  var host = before.char_list(), guest = after.char_list()
+  word_at = host.size
+  around = brackets_in(host + guest).filter(pair => pair.is_open_at(word_at))
+  closings = around.filter_map(pair => pair.closing).sorted()
+  for at in reverse closings { _ = guest.remove(at - word_at) }
 
-  // A bracket may be all that parts two words.
-  for at in reverse opened {
+  // An opening bracket may be all that parts two words.
+  openings = around.map(pair => pair.opening).sorted()
+  for at in reverse openings {
     if at > 0 and names.reading(host[at - 1]) != " " { host[at] = ' ' } else { _ = host.remove(at) }
   }
 
-  var guest = "", unclosed = opened.size, depth = 0
-  for char in after.chars {
-    match names.reading(char) {
-      "(" | "[" => depth += 1
-      ")" | "]" if depth > 0 => depth -= 1
-      ")" | "]" if unclosed > 0 => {
-        unclosed -= 1
-        continue
-      }
-      else => {}
-    }
+  (text_of(host), text_of(guest))
+}
 
-    guest.push_char(char)
+fn text_of(chars: [Char]) -> Text {
+  var text = ""
+  for char in chars { text.push_char(char) }
+  text
+}
+
+// The positions of an opening bracket and of the one that closes it, if any.
+data BracketPair { opening: Int, closing: Int? }
+
+fn BracketPair.is_open_at(self, at: Int) -> Bool {
+  @opening < at and not (@closing is some(closing) and closing < at)
+}
+
+// A bracket is closed by one of its own shape. Only those that are left over pair up across shapes.
+fn brackets_in(chars: [Char]) -> List<BracketPair> {
+  var pairs = List<BracketPair>(), unpaired = List<(Int, Char)>()
+  for at, char in chars {
+    mark = names.reading(char)
+    if mark is "(" | ")" | "[" | "]" { unpaired.push((at, Char(mark[0]))) }
   }
 
-  (host.map(char => "{char}").join(""), guest)
+  for (openings, closings) in [("(", ")"), ("[", "]"), ("([", ")]")] {
+    var opened = List<(Int, Char)>(), skipped = List<(Int, Char)>()
+    for (at, mark) in unpaired {
+      if openings.chars.has(mark) {
+        opened.push((at, mark))
+      } else if closings.chars.has(mark) and opened.pop() is some((opening, _)) {
+        pairs.push(BracketPair { opening, closing: at })
+      } else {
+        skipped.push((at, mark))
+      }
+    }
+
+    unpaired = (opened + skipped).sorted()
+  }
+
+  for (at, mark) in unpaired {
+    if mark is '(' | '[' { pairs.push(BracketPair { opening: at, closing: none }) }
+  }
+
+  pairs
 }

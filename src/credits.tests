@@ -91,6 +91,12 @@ test "only the brackets around the word are dropped" {
     ("A (feat. B", "A", "B"),
     ("Sunn O))) feat. Sunn O)))", "Sunn O)))", "Sunn O)))"),
     ("A (feat. Sunn O))))", "A", "Sunn O)))"),
+    ("A [feat. Sunn O))) feat. B]", "A feat. Sunn O)))", "B"),
+    ("A [feat. :(]", "A", ":("),
+    ("A [feat. B)", "A", "B"),
+    ("A (feat. B] (feat. C)", "A (feat. B]", "C"),
+    ("A (feat. B (UK)]", "A", "B (UK)"),
+    ("A (UK] feat. B", "A (UK]", "B"),
   )
 
   expect sides_of(credit) == [host, guest]
@@ -146,21 +152,23 @@ test "a The that a bracket touches is a name, however the credit is spelled" {
 }
 
 // Each pair is two ways to type one thing.
-table Piece | plain: Str  | fancy: Str {
-  name      | "a"         | "Á"
-  word      | " b "       | "\u{a0} B\t"
-  the       | " the "     | " THE "
-  feat      | " feat"     | " Fe\u{301}\u{200b}at"
-  ft        | " ft"       | " ＦＴ"
-  featuring | "featuring" | "FEATURING\u{0}"
-  stop      | "."         | "\u{200b}．"
-  comma     | ","         | "，"
-  dash      | "-"         | "\u{200b}–"
-  quote     | "'"         | "\u{2bc}"
-  ampersand | "&"         | " and "
-  opening   | "("         | "（"
-  closing   | "]"         | "］"
-  space     | " "         | "\u{3000}"
+table Piece    | plain: Str  | fancy: Str {
+  name         | "a"         | "Á"
+  word         | " b "       | "\u{a0} B\t"
+  the          | " the "     | " THE "
+  feat         | " feat"     | " Fe\u{301}\u{200b}at"
+  ft           | " ft"       | " ＦＴ"
+  featuring    | "featuring" | "FEATURING\u{0}"
+  stop         | "."         | "\u{200b}．"
+  comma        | ","         | "，"
+  dash         | "-"         | "\u{200b}–"
+  quote        | "'"         | "\u{2bc}"
+  ampersand    | "&"         | " and "
+  open_round   | "("         | "（"
+  close_round  | ")"         | "）"
+  open_square  | "["         | "［"
+  close_square | "]"         | "］"
+  space        | " "         | "\u{3000}"
 }
 
 test "credits that match have sides that match" (pieces: List<Piece>, has_the: (Bool, Bool)) {
