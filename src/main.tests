@@ -1,6 +1,6 @@
 // These tests run the real main on a simulated machine.
 import server/scenarios { CommandResult, run_command, start_command, write_file }
-import ./helpers { csv_of, names_csv_of }
+import ./helpers { csv_of, names_csv_of, zeros }
 
 const limits = "--artist-limit 2 --album-limit 1"
 
@@ -1074,6 +1074,29 @@ test "a bracket that's closed by the wrong shape is still dropped" with scenario
         log.csv: 5 entries checked (5 with no album)
 
       Result: 2 breaches.
+
+      """,
+  }
+}
+
+test "a row with a block of zero bytes is a problem, and a padded one isn't" with scenarios {
+  log = csv_of([
+    "Noon,Queen,Jazz,Mustapha,2027-01-05T12:00:00Z",
+    "Noon,Queen,Innuendo,Head{zeros(512)}ing,2027-01-05T12:40:00Z",
+    "Noon,Queen,The Game,Save Me,2027-01-05T12:50:00Z",
+    "Noon,Sting{zeros(511)},Sacred Love,Inside,2027-01-05T12:55:00Z",
+  ])
+
+  expect run_with("log.csv", [("log.csv", log)]) == CommandResult {
+    exit_code: 3,
+    stdout: """
+      Couldn't be checked:
+        log.csv:3: the line has a block of zero bytes, so rows may be lost
+
+      Logs:
+        log.csv: 3 entries checked, 1 problem
+
+      Result: incomplete. No breach was found, but 1 problem may hide one.
 
       """,
   }
