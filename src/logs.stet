@@ -158,6 +158,12 @@ pub fn parse(name: Str, contents: [u8]) -> Log {
     }
   }
 
+  // A log with a block of zero bytes anywhere is never clean, and no entry comes from such a line.
+  claim if sheets.has_zero_block(contents) { not result.problems.is_empty() }
+  claim every at, line in written {
+    if sheets.has_zero_block(line) { not result.has_entry_on(at + 1) }
+  }
+
   lines = (contents.strip_prefix("\u{feff}") else contents).split('\n').list()
   prove lines == written
   first = lines.find_where(line => not sheets.is_skipped(line))

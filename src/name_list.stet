@@ -86,6 +86,8 @@ pub fn parse(contents: [u8]) -> NameList {
       }
   }
 
+  claim if sheets.has_zero_block(contents) { fails }
+
   listed = read_rows(contents)
   NameList {
     artists: follow(rows_of(listed, :artist)),

@@ -20,6 +20,14 @@ pub spec fn is_blank(line: [u8]) -> Bool {
     and every cell in cells { cell.is_empty() }
 }
 
+pub spec fn has_zero_block(bytes: [u8]) -> Bool {
+  any at in 0..bytes.size { is_zero_block_at(bytes, at) }
+}
+
+spec fn is_zero_block_at(bytes: [u8], at: Int) -> Bool {
+  0 <= at <= bytes.size - 512 and every each in at..at + 512 { bytes[each] == 0 }
+}
+
 pub spec fn has_one_column(header: [Text], name: Str) -> Bool {
   header.count(cell => cell.lower_ascii() == name) == 1
 }
