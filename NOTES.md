@@ -25,6 +25,7 @@
 13. With any names list, no breach is missed, and each one that's reported is real.
 14. A day that no entry has is never called clean.
 15. A guest that has rows counts as it does by itself, unless other rows take in more of the credit.
+16. A log with a block of 512 zero bytes is never called clean.
 
 ## Other rules
 - There's one verdict for the whole run, and none for each log. An entry that can't be placed might

@@ -52,6 +52,9 @@ stand for the T, and the offset can be `-0500` or `-05`). A time with no offset,
 "unknown" offset `-00:00`, is reported and not guessed. So is one whose year, as written, is before
 1990 or after 2099, since programs write such dates for a time that they don't know.
 
+A crash can leave a block of zero bytes where rows were. So a row with 512 or more of them together
+is a problem and no entry, whatever else it holds, and a header with such a block is a bad header.
+
 ## The names list
 `--names FILE` gives CSV, read like a log, that says what names count as:
 
@@ -72,7 +75,7 @@ stand for the T, and the offset can be `-0500` or `-05`). A time with no offset,
 
 The list is refused, with its name and any line on standard error, if:
 - `--names` is given twice, or the list can't be read or has no good header;
-- a row can't be read, or has an unknown kind or a blank name;
+- a row can't be read, or has a block of 512 zero bytes, an unknown kind or a blank name;
 - "counts as" is blank for an artist or album, or filled for a shared title;
 - rows lead in a circle through two or more names, even names that no log has.
 
@@ -124,6 +127,8 @@ These are by design, though each can hide a breach or raise a false alarm.
 - Letters that only look accented, such as Swedish å, match the plain letter.
 - Starts that differ, even by a second, are two plays.
 - A log that was cut short but can still be read is taken as written, even a header alone.
+- Fewer than 512 zero bytes together are ignored in a name, since tags are padded with them. Rows
+  that were lost under so short a run can go unnoticed.
 - Two acts whose names differ only by "The" count as one.
 - A stand-in date from 1990 to 2099, such as 2000-01-01T00:00:00Z, is taken as real.
 
@@ -142,6 +147,8 @@ false alarm.
   It's a problem exactly when it isn't blank, and lacks one of those or an artist.
 - A start whose year, as written, is outside 1990 to 2099 is never pinned down, so a run that has
   one is never called clean.
+- A log with 512 zero bytes together is never called clean, and no entry comes from a line that has
+  them. A names list with such a block gives no verdict.
 - Each entry has its own row's cells, and the moment that RFC 3339 gives its start. None is made up.
 - There's a verdict only if `--names` is given at most once, and its list can be read, has a good
   header, and has only blank and good rows. No row is skipped or made up.

@@ -1,4 +1,6 @@
 // Reads a play log: CSV with a header, and one entry on each line.
+part proofs/logs
+
 import time { Date }
 import unicode
 import ./names { Name }
@@ -124,6 +126,15 @@ spec fn Log.is_drawn_from(self, header: [Text], lines: [List<u8>], from: Int, to
     }
 }
 
+// A log with a block of zero bytes anywhere is never clean, and no entry comes from such a line.
+spec fn Log.rejects_zero_blocks(self, contents: [u8]) -> Bool {
+  opaque
+  (if sheets.has_zero_block(contents) { not @problems.is_empty() })
+    and every at, line in sheets.lines_of(contents) {
+      if sheets.has_zero_block(line) { not @has_entry_on(at + 1) }
+    }
+}
+
 // A line that can't be read becomes a problem, and the lines after it are still read.
 // - The claims take a line's cells and a name's key as given. Working those out is only tested.
 pub fn parse(name: Str, contents: [u8]) -> Log {
@@ -158,11 +169,7 @@ pub fn parse(name: Str, contents: [u8]) -> Log {
     }
   }
 
-  // A log with a block of zero bytes anywhere is never clean, and no entry comes from such a line.
-  claim if sheets.has_zero_block(contents) { not result.problems.is_empty() }
-  claim every at, line in written {
-    if sheets.has_zero_block(line) { not result.has_entry_on(at + 1) }
-  }
+  claim result.rejects_zero_blocks(contents)
 
   lines = (contents.strip_prefix("\u{feff}") else contents).split('\n').list()
   prove lines == written
@@ -188,6 +195,7 @@ pub fn parse(name: Str, contents: [u8]) -> Log {
     log.add_row(at + 1, lines[at], columns)
   }
 
+  proof zero_blocks_are_rejected(log, columns.header, contents, first)
   log
 }
 

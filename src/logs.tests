@@ -1,4 +1,4 @@
-import ./helpers { header }
+import ./helpers { header, zeros }
 import ./sheets
 
 const good_row = "Drive,Queen,Jazz,Mustapha,2027-01-06T14:05:00-05:00\n"
@@ -95,6 +95,38 @@ test "a damaged line costs only itself" {
 test "a line in another encoding is a problem" {
   expect problems_in(concat([header, "Drive,Bj", [0xf6], "rk,Post,Isobel,2027-01-06T14:05:00Z"]))
     == ["2: the line isn't UTF-8"]
+}
+
+const zeroed = "the line has a block of zero bytes, so rows may be lost"
+
+test "a row with a block of zero bytes is one problem, whatever else it holds" {
+  (before, after) = each(
+    ("", ""),
+    (good_row.trim(), ""),
+    ("Drive,,Jazz,Jeal", "ousy,2027-01-06T14:05:00Z"),
+    ("Drive,\"Earth, Wi", "05:00"),
+  )
+
+  contents = "{header}{before}{zeros(each(512, 4096))}{after}\n{good_row}"
+  expect problems_in(contents) == ["2: {zeroed}"]
+  expect parse("a.csv", contents).entries.map(entry => entry.line) == [3]
+}
+
+test "so is one where the block cuts a character in two" {
+  expect problems_in(concat([header, "Drive,Bj", [0xc3], zeros(512)])) == ["2: {zeroed}"]
+}
+
+test "a header with such a block is a bad header" {
+  contents = "{header.trim()},no{zeros(512)}tes\n{good_row.trim()},\n"
+  expect problems_in(each(contents, zeros(512))) == ["1: {zeroed}"]
+  expect parse("a.csv", contents).entries == []
+}
+
+test "shorter runs of zero bytes are padding, however many a row has" {
+  padding = zeros(511)
+  row = "Drive,Queen{padding},Jazz{padding},{padding},2027-01-06T14:05:00Z"
+  log = parse("a.csv", header + row)
+  expect log.problems == [] and log.entries.map(entry => entry.artist.key) == ["queen"]
 }
 
 test "an entry with no artist is a problem, and is kept" {

@@ -89,6 +89,7 @@ pub fn parse(contents: [u8]) -> NameList {
   claim if sheets.has_zero_block(contents) { fails }
 
   listed = read_rows(contents)
+  proof sheets.zero_block_is_on_a_line(contents)
   NameList {
     artists: follow(rows_of(listed, :artist)),
     albums: follow(rows_of(listed, :album)),

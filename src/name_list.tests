@@ -1,4 +1,4 @@
-import ./helpers { names_csv_of }
+import ./helpers { names_csv_of, zeros }
 
 fn refusal_of(contents: [u8]) -> Text? {
   _ = parse(contents) catch refusal { return "{refusal.line else 0}: {refusal.message}" }
@@ -52,6 +52,13 @@ test "one bad row refuses the whole list" {
 test "a line in another encoding is refused" {
   expect refusal_of(concat([names_csv_of(["artist,A,B"]), "artist,Bj", [0xf6], "rk,Bjork"]))
     == "3: the line isn't UTF-8"
+}
+
+test "a line with a block of zero bytes is refused, and a padded one isn't" {
+  reason = "the line has a block of zero bytes, so rows may be lost"
+  expect refusal_of(names_csv_of(["artist,A,B", "artist,Pu{zeros(512)}gs,Paul"])) == "3: {reason}"
+  expect refusal_of("kind,name,counts as,{zeros(512)}") == "1: {reason}"
+  expect refusal_of(names_csv_of(["artist,Wings{zeros(511)},Paul{zeros(511)}"])) is none
 }
 
 test "a circle of either kind is refused" {

@@ -1,8 +1,13 @@
 // Reads CSV that has a header, and one row on each line.
+part proofs/sheets
+
 import csv
 import unicode
 
 pub data Flaw { message: Text }
+
+// A crash leaves whole sectors of zeros. A shorter run may be a tag's padding.
+const zero_block: [u8; 512] = [0; 512]
 
 pub spec fn lines_of(contents: [u8]) -> List<List<u8>> {
   (if contents.starts_with("\u{feff}") { contents[3..] } else { contents }).parts('\n')
@@ -55,6 +60,12 @@ pub fn is_skipped(line: [u8]) -> Bool {
 
 // Each line is read by itself, so that a quote that's left open can't swallow the entries after it.
 pub fn split_cells(line: [u8]) -> List<Text> {
+  claim if has_zero_block(line) { fails }
+
+  if line.contains(zero_block) {
+    fail Flaw { message: "the line has a block of zero bytes, so rows may be lost" }
+  }
+
   text = line.trim_end().utf8() else fail Flaw { message: "the line isn't UTF-8" }
   leniency = csv.Leniency { quotes: :allow_stray, trim_around_quotes: true }
   rows = csv.rows(csv.repair(text, ',', leniency), ',') catch e {
