@@ -1101,3 +1101,27 @@ test "a row with a block of zero bytes is a problem, and a padded one isn't" wit
       """,
   }
 }
+
+test "an option that's given twice exits with 2, is named, and has no report" with scenarios {
+  (option, value) = each(
+    ("--artist-limit", "9"),
+    ("--artist-limit", "2"),
+    ("--album-limit", "9"),
+    ("--album-limit", "2"),
+    ("--names", "names.csv"),
+    ("--day", "2027-01-04"),
+  )
+
+  again = "{option}{each(" ", "=")}{value}"
+  outcome = run_with("--names names.csv --day 2027-01-04 mon.csv {again}", [
+    ("mon.csv", monday),
+    ("names.csv", names_csv_of([])),
+  ])
+  expect outcome.exit_code == 2 and outcome.stdout == ""
+  expect outcome.stderr.contains("{option} was given twice")
+}
+
+test "the help doesn't say that an option can be repeated" with scenarios {
+  outcome = run_with("--help", [])
+  expect outcome.stdout.contains("--day DATE") and not outcome.stdout.contains("repeated")
+}
