@@ -32,6 +32,8 @@ overlap, and cross both midnight and a clock change:
 | 3 | No breach was found, but an entry or a file couldn't be checked, or the day has no entry. |
 | 4 | The report couldn't be written. |
 
+An option that's given twice, even with the same value, exits with 2 and is named on standard error.
+
 ## One day
 `--day 2027-01-05` leaves other days' breaches out of the report, the result and the exit code. The
 result line then ends with `This covers 2027-01-05 only.`
@@ -42,7 +44,7 @@ result line then ends with `This covers 2027-01-05 only.`
   both days, with all its plays. Give the logs of the days on either side too.
 - Every problem is still listed, whatever its day, and the lines under "Logs:" count whole logs.
 - If no entry has that date, that's one more problem, listed last.
-- A date that isn't real or isn't in that form is refused, and so is a second `--day`.
+- A date that isn't real or isn't in that form is refused.
 
 ## Logs
 A log is CSV in UTF-8, with one entry on each line. Its header names the columns `show`, `artist`,
@@ -74,7 +76,7 @@ is a problem and no entry, whatever else it holds, and a header with such a bloc
   blank artist counts toward none of those.
 
 The list is refused, with its name and any line on standard error, if:
-- `--names` is given twice, or the list can't be read or has no good header;
+- it can't be read or has no good header;
 - a row can't be read, or has a block of 512 zero bytes, an unknown kind or a blank name;
 - "counts as" is blank for an artist or album, or filled for a shared title;
 - rows lead in a circle through two or more names, even names that no log has.
@@ -150,8 +152,8 @@ false alarm.
 - A log with 512 zero bytes together is never called clean, and no entry comes from a line that has
   them. A names list with such a block gives no verdict.
 - Each entry has its own row's cells, and the moment that RFC 3339 gives its start. None is made up.
-- There's a verdict only if `--names` is given at most once, and its list can be read, has a good
-  header, and has only blank and good rows. No row is skipped or made up.
+- With `--names`, there's a verdict only if the list can be read, has a good header, and has only
+  blank and good rows. No row is skipped or made up.
 - A list with a circle gives no verdict. In any other, a name that has rows counts as every name
   where those rows end, and as nothing else. Both rules rely on following the names in the right
   order. That order isn't proved, but is checked on every run.
@@ -196,9 +198,10 @@ The proofs rely on those of Stet's libraries, and they stop at these jobs, which
   Unicode lists as quotes, dashes and control characters. "&" and "The" are tried on generated
   names.
 - **Where a credit splits, which marks are dropped, and which artist is its lead.** Credits are
-  generated in pairs of matching spellings, and rows are compared with a walk of every path.
+  generated in pairs of matching spellings, and from leads and guests whose artists are known, with
+  and without rows and brackets. Rows are compared with a walk of every path.
 - **That a good list is never refused,** and what a refusal says.
-- **Which dates `--day` accepts.**
+- **Which dates `--day` accepts,** and that an option that's given twice is refused.
 - **The rest of the report:** the headings, when to say that the artists differ, each breach's
   length of time, the order of the tables and the problems, the totals and the wording.
 - **Not crashing.** Indexes and sums that aren't proved safe are checked at run time. A failed check

@@ -23,15 +23,12 @@ import ./windows { Limit }
 // if no breach was found but something couldn't be checked, and 4 if the report couldn't be
 // written.
 data Options {
-  artist_limit: Limit,    // the most plays of one artist that are allowed
-  album_limit: Limit,     // the most plays from one album that are allowed
-  names: List<cli.File>,  // the names list; a second one is refused
-  day: Days,              // the one day to report on, such as 2027-01-05; a second is refused
+  artist_limit: Limit,  // the most plays of one artist that are allowed
+  album_limit: Limit,   // the most plays from one album that are allowed
+  names: cli.File?,     // the names list
+  day: Date?,           // the one day to report on, such as 2027-01-05
   files: LogFiles,
 }
-
-// This has each use of --day, since otherwise the last would silently win.
-type Days = List<Date> where it.size <= 1, "can only be given once"
 
 type LogFiles = List<cli.File> where it.size > 0
 
@@ -63,20 +60,15 @@ fn read_log(file: cli.File) -> Log {
   logs.parse(file.text(), contents)
 }
 
-// `files` has each use of --names, since otherwise the last would silently win.
-fn read_list(files: [cli.File]) -> NameList {
-  claim if succeeds and files.size == 0 { result == NameList.empty() }
-  claim if succeeds and files.size > 0 {
-    files.size == 1 and any io.read(path, _) returned contents {
-      path == files[0].path() and name_list.parse(contents) returns list and identical(result, list)
+fn read_list(given: cli.File?) -> NameList {
+  claim if succeeds and given is none { result == NameList.empty() }
+  claim if succeeds and given is some(named) {
+    any io.read(path, _) returned contents {
+      path == named.path() and name_list.parse(contents) returns list and identical(result, list)
     }
   }
 
-  file = files.first() else return NameList.empty()
-  if files.size > 1 {
-    fail Refusal { line: none, message: "--names is given again, as {files[1].text()}" }
-  }
-
+  file = given else return NameList.empty()
   contents = io.read(file.path()) catch e {
     fail Refusal { line: none, message: "it can't be read: {e.reason}" }
   }
@@ -93,14 +85,14 @@ spec fn were_read(files: [cli.File], all_logs: [Log]) -> Bool {
 fn main() -> u8 {
   // Every log on the command line is checked, against the limits, list and day given there.
   claim before audit.check(all_logs, list, limits, day) {
-    any cli.read<Options>(_, _, _, _, _) returned options {
-      limits.artist == options.artist_limit
+    any cli.read<Options>(_, _, _, rejects_repeats, _) returned options {
+      rejects_repeats
+        and limits.artist == options.artist_limit
         and limits.album == options.album_limit
-        and options.day.size <= 1
-        and day == options.day.get(0)
+        and day == options.day
         and were_read(options.files, all_logs)
-        and any read_list(files) returned given {
-          identical(files, options.names) and identical(given, list)
+        and any read_list(file) returned given {
+          identical(file, options.names) and identical(given, list)
         }
     }
   }
@@ -123,10 +115,11 @@ fn main() -> u8 {
   claim if result == 2 { cli.read failed _ or read_list failed _ }
   claim if result == 4 { io.write_stdout failed _ }
 
-  options = cli.read<Options>("playcheck") catch e { return cli.report(e) }
+  options = cli.read<Options>("playcheck", reject_repeats: true) catch e { return cli.report(e) }
   list = read_list(options.names) catch refusal {
+    file = options.names else panic("only a list that's given is refused")
     place = if refusal.line is some(number) { ":{number}" } else { "" }
-    reason = "{options.names[0].text()}{place}: {refusal.message}"
+    reason = "{file.text()}{place}: {refusal.message}"
     return io.report(2, "playcheck: {system.unquoted_line(reason)}")
   }
 
@@ -138,7 +131,7 @@ fn main() -> u8 {
   }
 
   allowed = Limits { artist: options.artist_limit, album: options.album_limit }
-  outcome = audit.check(all_logs, list, allowed, options.day.get(0))
+  outcome = audit.check(all_logs, list, allowed, options.day)
   io.write_stdout(report.render(all_logs, outcome)) catch e {
     return io.report(4, "playcheck: the report is incomplete: {e}")
   }

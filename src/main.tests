@@ -585,7 +585,7 @@ test "a bad list exits with 2, says where, and has no verdict" with scenarios {
 test "so does a list that's missing, or is one of two" with scenarios {
   (options, reason) = each(
     ("--names gone.csv", "gone.csv: it can't be read: no such file or folder"),
-    ("--names names.csv --names=names.csv", "names.csv: --names is given again, as names.csv"),
+    ("--names names.csv --names=names.csv", "--names was given twice (see --help)"),
   )
 
   with_logs(() => {
