@@ -3,7 +3,7 @@
 import random
 import time
 import server/scenarios { run_command, write_file }
-import ./helpers { header, names_csv_of }
+import ./helpers { header, names_csv_of, zeros }
 import ./main
 
 // The model knows a name by its number, and the program only sees its spelling.
@@ -21,16 +21,31 @@ table Artist | number: Int | written: Str {
   with_comma | 8           | "\"Björk, feat. ハンド\""
   with_dash  | 9           | "バンド – ft. Björk- ft. Bjork"
   hyphenated | 10          | "Björk-"
+  trio_guest | 12          | "\"Crosby, Stills & Nash [ft バンド]\""
+  fort       | 13          | "The Ft. Björk"
+  with_ft    | 14          | "ハンド (feat. FT. Björk)"
+  with_the   | 16          | "バンド feat. The Ft. Björk"
+  touching   | 17          | "ハンド（feat. Björk feat. バンド）"
+  sunn       | 19          | "Sunn O)))"
+  with_sunn  | 20          | "Björk [feat. Sunn O)))]"
 }
 
-table sides_of(credit: Int) -> (Int, Int)? {
-  5    => (1, 2)
-  6    => (5, 3)
-  7    => (4, 1)
-  8    => (1, 4)
-  9    => (11, 1)
-  11   => (3, 10)
-  else => none
+// The two sides at each word where a credit could split, in order. Only a credit's last word and
+// those whose guest could have rows are here.
+table splits_of(credit: Int) -> List<(Int, Int)> {
+  5    => [(1, 2)]
+  6    => [(1, 12), (5, 3)]
+  7    => [(4, 1)]
+  8    => [(1, 4)]
+  9    => [(11, 1)]
+  11   => [(3, 10)]
+  12   => [(2, 3)]
+  14   => [(4, 13), (15, 1)]
+  16   => [(3, 13)]
+  17   => [(18, 3)]
+  18   => [(4, 1)]
+  20   => [(1, 19)]
+  else => []
 }
 
 table Album  | number: Int? | written: Str {
@@ -68,6 +83,7 @@ type Damage =
   | extra_cell
   | open_quote
   | not_utf8
+  | zeroed
   | no_artist
   | blank
 
@@ -117,6 +133,7 @@ fn Row.csv(self) -> List<u8> {
     some(:extra_cell) => concat(["Show,", cells, ",\n"])
     some(:open_quote) => concat(["Show,", cells, ",\"\n"])
     some(:not_utf8) => concat([[0xff], ",", cells, "\n"])
+    some(:zeroed) => concat(["Sh", zeros(512), "ow,", cells, "\n"])
     some(:blank) => concat([" ,,\r\n"])
     else => concat(["Show,", cells, "\r\n"])
   }
@@ -189,8 +206,12 @@ fn followed(name: Int, rows: [(Int, Int)]) -> List<Int> {
   own.flat_map(((_, to)) => if to == name { [name] } else { followed(to, rows) })
 }
 
+fn Numbered.has_rows(self, artist: Int) -> Bool { @artists.any(((from, _)) => from == artist) }
+
 fn Numbered.artists_in(self, credit: Int) -> List<Int> {
-  if sides_of(credit) is some((host, guest)) and not @artists.any(((from, _)) => from == credit) {
+  splits = splits_of(credit)
+  sides = splits.first_where(((_, guest)) => @has_rows(guest)) else splits.last()
+  if sides is some((host, guest)) and not @has_rows(credit) {
     return @artists_in(host) + @artists_in(guest)
   }
 
