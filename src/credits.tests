@@ -141,6 +141,10 @@ test "the word and its marks may be typed in any way that matches" {
   expect sides_of(credit) == ["Drake", "Rihanna"]
 }
 
+test "an invisible character may come between two of the words" {
+  expect artists_in("Little Feat \u{200b}ft. Rihanna") == ["Little Feat", "Rihanna"]
+}
+
 test "dropping a bracket doesn't make a second The count" {
   credit = each("(The A ft B, The)", "The (The A ft B, The), The")
   expect sides_of(credit).map(side => names.key(side)) == ["a", "b"]
