@@ -186,6 +186,14 @@ test "credits that match have sides that match" (pieces: List<Piece>, has_the: (
     == sides_of(fancy).map(side => names.key(side))
 }
 
+test "an ignored character anywhere in a credit changes no artist" (pieces: List<Piece>) {
+  ignored = each("\u{200b}", "\u{0}", "\u{301}")
+  plain = "a" + pieces.map(piece => piece.plain).join("")
+  padded = plain.chars.map(char => "{char}{ignored}").join("")
+  expect artists_in(padded).map(artist => names.key(artist))
+    == artists_in(plain).map(artist => names.key(artist))
+}
+
 test "any two names can be joined and split again" (host: Text, guest: Text) {
   plain = [host, guest].map(name => "a{name.replace("(", "").replace("[", "")}z")
   if split(Name("x {plain[1]}"), Aliases.empty()) is not none { return }
