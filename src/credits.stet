@@ -101,7 +101,7 @@ data Joint { start: Int, end: Int }
 // Finds those that come after a name. An opening "The" isn't one, whether it's the credit's or a
 // guest's, as in "Sting feat. The Ft. Worth Symphony".
 fn joints_in(credit: Str) -> List<Joint> {
-  var joints = List<Joint>(), rest = credit, side_start = 0
+  var joints = List<Joint>(), rest = credit
   while not rest.is_empty() {
     (_, from_word) = unicode.split_prefix_where(rest, char => not is_in_word(char))
     (word, after) = unicode.split_prefix_where(from_word, char => is_in_word(char))
@@ -109,17 +109,21 @@ fn joints_in(credit: Str) -> List<Joint> {
     if names.key(word) is not "feat" | "ft" | "featuring" { continue }
 
     joint = Joint { start: credit.size - from_word.size, end: credit.size - rest.size }
-    (side, _) = without_brackets(credit[side_start..joint.start], "")
+    before = if joints.last() is some(last) {
+      between = credit[last.end..joint.start]
+      unicode.split_prefix_where(between, char => names.reading(char) is "" | " " | ")" | "]").1
+    } else {
+      credit[..joint.start]
+    }
+
+    (side, _) = without_brackets(before, "")
     is_after_name = match names.key("x {side} x") {
       "x the x" => false
       "x x" => not joints.is_empty()  // as in "Little Feat ft. Rihanna"
       else => true
     }
 
-    if not is_after_name { continue }
-    joints.push(joint)
-    (gap, _) = unicode.split_prefix_where(rest, char => names.reading(char) is "" | " " | ")" | "]")
-    side_start = joint.end + gap.size
+    if is_after_name { joints.push(joint) }
   }
 
   joints
