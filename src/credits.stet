@@ -75,9 +75,10 @@ fn split_key(key: Str, rows: Aliases) -> (Name, Name)? {
 }
 
 fn split_spelling(credit: Str, rows: Aliases) -> (Name, Name)? {
+  pairs = pair_up(brackets_in(credit))
   var sides: (Name, Name)? = none
   for joint in reverse joints_in(credit) {
-    (host, guest) = without_brackets(credit[..joint.start], credit[joint.end..])
+    (host, guest) = sides_at(joint, credit, pairs)
 
     // A side isn't a name if matching would ignore it, like the last of "Little Feat, The". That
     // shows when it's put beside a name, here "x".
@@ -98,35 +99,42 @@ fn split_spelling(credit: Str, rows: Aliases) -> (Name, Name)? {
 // Where a "feat", "ft" or "featuring" is in a credit, with any full stop after it.
 data Joint { start: Int, end: Int }
 
-// Finds those that come after a name. An opening "The" isn't one, whether it's the credit's or a
-// guest's, as in "Sting feat. The Ft. Worth Symphony".
+// Finds those that come after a name.
 fn joints_in(credit: Str) -> List<Joint> {
   var joints = List<Joint>(), rest = credit
   while not rest.is_empty() {
     (_, from_word) = unicode.split_prefix_where(rest, char => not is_in_word(char))
     (word, after) = unicode.split_prefix_where(from_word, char => is_in_word(char))
     rest = without_full_stop(after)
-    if names.key(word) is not "feat" | "ft" | "featuring" { continue }
+    if not is_joining_word(word) { continue }
 
     joint = Joint { start: credit.size - from_word.size, end: credit.size - rest.size }
-    before = if joints.last() is some(last) {
-      between = credit[last.end..joint.start]
-      unicode.split_prefix_where(between, char => names.reading(char) is "" | " " | ")" | "]").1
-    } else {
-      credit[..joint.start]
-    }
-
-    (side, _) = without_brackets(before, "")
-    is_after_name = match names.key("x {side} x") {
-      "x the x" => false
-      "x x" => not joints.is_empty()  // as in "Little Feat ft. Rihanna"
-      else => true
-    }
-
-    if is_after_name { joints.push(joint) }
+    if is_after_name(credit[..joint.start], joints.last()) { joints.push(joint) }
   }
 
   joints
+}
+
+fn is_joining_word(word: Str) -> Bool {
+  // A key is slow to make, and most words plainly aren't one of these.
+  if word.is_ascii() and not word.has('f') and not word.has('F') { return false }
+  names.key(word) is "feat" | "ft" | "featuring"
+}
+
+// An opening "The" isn't a name, whether it's the credit's or a guest's, as in "Sting feat. The Ft.
+// Worth Symphony".
+fn is_after_name(before: Str, previous: Joint?) -> Bool {
+  // Between two "x"s, no "the" is ignored.
+  padded = names.key("x {before[(previous?.end else 0)..]} x")
+  side = padded[1..padded.size - 1]
+
+  // A guest begins after any bracket that closes on its word, as in "A (feat.) The Ft. B".
+  opened = if previous is none { side } else { side[side.skip(0, ascii_set(" )]"))..] }
+  match opened.trim_chars(ascii_set(" ([")) {
+    "the" => false
+    "" => previous is not none  // as in "Little Feat ft. Rihanna"
+    else => true
+  }
 }
 
 // An accent or an invisible character reads as nothing, so it doesn't end a word.
@@ -158,27 +166,36 @@ fn without_joining_mark(host: Str) -> Str {
   if is_joining and not names.key(before).is_empty() { before } else { host }
 }
 
-// Drops each bracket that `before` leaves open, and the one in `after` that closes it.
-fn without_brackets(before: Str, after: Str) -> (Text, Text) {
-  var host = before.char_list(), guest = after.char_list()
-  word_at = host.size
-  around = brackets_in(host + guest).filter(pair => pair.is_open_at(word_at))
-  closings = around.filter_map(pair => pair.closing).sorted()
-  for at in reverse closings { _ = guest.remove(at - word_at) }
-
-  // An opening bracket may be all that parts two words.
-  openings = around.map(pair => pair.opening).sorted()
-  for at in reverse openings {
-    if at > 0 and names.reading(host[at - 1]) != " " { host[at] = ' ' } else { _ = host.remove(at) }
+// Drops each bracket that's open at the joint, and the one that closes it.
+fn sides_at(joint: Joint, credit: Str, pairs: [BracketPair]) -> (Text, Text) {
+  around = pairs.filter(pair => pair.is_open_at(joint.start))
+  dropped = Set.of(around.map(pair => pair.opening) + around.filter_map(pair => pair.closing))
+  var host = "", guest = ""
+  for (at, char) in unicode.char_indices(credit) {
+    if dropped.has(at) {
+      // An opening bracket may be all that parts two words.
+      touches = host.chars.last() is some(last) and names.reading(last) != " "
+      if at < joint.start and touches { host.push(' ') }
+    } else if at < joint.start {
+      host.push_char(char)
+    } else if at >= joint.end {
+      guest.push_char(char)
+    }
   }
 
-  (text_of(host), text_of(guest))
+  (host, guest)
 }
 
-fn text_of(chars: [Char]) -> Text {
-  var text = ""
-  for char in chars { text.push_char(char) }
-  text
+// Returns the position of each, and its plain form.
+fn brackets_in(credit: Str) -> List<(Int, Char)> {
+  var brackets = List<(Int, Char)>()
+  for (at, char) in unicode.char_indices(credit) {
+    if names.is_in_word(char) { continue }
+    mark = names.reading(char)
+    if mark is "(" | ")" | "[" | "]" { brackets.push((at, Char(mark[0]))) }
+  }
+
+  brackets
 }
 
 // The positions of an opening bracket and of the one that closes it, if any.
@@ -189,13 +206,8 @@ fn BracketPair.is_open_at(self, at: Int) -> Bool {
 }
 
 // A bracket is closed by one of its own shape. Only those that are left over pair up across shapes.
-fn brackets_in(chars: [Char]) -> List<BracketPair> {
-  var pairs = List<BracketPair>(), unpaired = List<(Int, Char)>()
-  for at, char in chars {
-    mark = names.reading(char)
-    if mark is "(" | ")" | "[" | "]" { unpaired.push((at, Char(mark[0]))) }
-  }
-
+fn pair_up(take brackets: List<(Int, Char)>) -> List<BracketPair> {
+  var pairs = List<BracketPair>(), unpaired = brackets
   for (openings, closings) in [("(", ")"), ("[", "]"), ("([", ")]")] {
     var opened = List<(Int, Char)>(), skipped = List<(Int, Char)>()
     for (at, mark) in unpaired {
