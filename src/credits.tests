@@ -102,6 +102,22 @@ test "only the brackets around the word are dropped" {
   expect sides_of(credit) == [host, guest]
 }
 
+test "a guest that has rows keeps its own brackets, whatever their shape" {
+  rows: List<Text> = ["artist,Sunn O))),Sunn", "artist,:(,Frown"]
+  credit = each(
+    "Boris (feat. Sunn O))) feat. Merzbow)",
+    "Boris (feat. Sunn O)))) feat. Merzbow",
+    "Boris (feat. Sunn O)))] feat. Merzbow",
+  )
+
+  expect artists_in(credit, rows) == ["Boris", "Sunn", "Merzbow"]
+  expect artists_in("Boris (feat. Merzbow] feat. Sunn O)))", rows) == ["Boris", "Merzbow", "Sunn"]
+  expect artists_in("Boris (feat. :()", rows) == ["Boris", "Frown"]
+
+  // Part of a guest doesn't.
+  expect artists_in("A (feat. Sunn O))) & B)", rows) == ["A", "Sunn O)) & B)"]
+}
+
 test "one comma, or one dash after a space, is dropped from the first side" {
   mark = each(",", " ,", "，", ",\u{200b}", " -", " –", "\u{a0}—", " ~", "\t-")
   guest = each(" feat. Rihanna", "ft Rihanna", " (feat. Rihanna)")
