@@ -240,8 +240,17 @@ table Word  | written: Str {
 }
 
 // A listed name has any number of the words in it, each with or without other text before it.
-type Act = unlisted(Unlisted) | listed(InnerWords)
+// As a guest, it ends with any brackets of its own, paired or not.
+type Act = unlisted(Unlisted) | listed(InnerWords, OwnMarks)
 type InnerWords = List<(Bool, Word)> where it.size <= 3
+type OwnMarks = List<Mark> where it.size <= 3
+
+table Mark     | written: Str {
+  open_round   | "("
+  close_round  | ")"
+  open_square  | "［"
+  close_square | "]"
+}
 
 table Brackets | opening: Str | closing: Str {
   bare         | ""           | ""
@@ -262,13 +271,14 @@ data Guest {
 
 type Guests = List<Guest> where it.size <= 5
 
-// A listed name ends with its place in the credit, so that no other row takes in part of it.
+// A listed name has its place in the credit, so that no other row takes in part of it.
 fn Act.written(self, place: Int) -> Text {
   match self {
     :unlisted(name) => name.written
-    :listed(words) => {
+    :listed(words, marks) => {
       parts = words.map(((has_text, word)) => "{if has_text { "10 " } else { "" }}{word.written} ")
-      "{parts.join("")}Plant {place}"
+      own = if place == 0 { "" } else { marks.map(mark => mark.written).join("") }
+      "{parts.join("")}Plant {place}{own}"
     }
   }
 }
@@ -293,8 +303,8 @@ test "the lead and each guest count as they do by themselves" (lead: Act, guests
   acts = [lead] + guests.map(guest => guest.act)
   var rows = List<Text>(), expected = List<Text>()
   for place, act in acts {
-    if act is :listed(_) { rows.push("artist,{act.written(place)},Band {place}") }
-    expected.push(if act is :listed(_) { "Band {place}" } else { act.written(place) })
+    if act is :listed(_, _) { rows.push("artist,{act.written(place)},Band {place}") }
+    expected.push(if act is :listed(_, _) { "Band {place}" } else { act.written(place) })
   }
 
   for place, act in acts {
