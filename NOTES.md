@@ -1,9 +1,8 @@
 # Notes
 
 ## Open questions
-- Which ")" closes "Boris (feat. Sunn O))) feat. Merzbow)"? Rule 15 would have it be the last, if
-  either guest has rows. But brackets alone can't tell it from "Boris (feat. Merzbow) feat. Sunn
-  O)))", and rows only choose the word. For now it's the first, and README.md gives that limit.
+- Does rule 15 outrank how a bracket is closed? In "Boris (feat. Sunn O)))", the last ")" could be
+  the band's or the credit's. For now it's the band's if "Sunn O)))" has rows, and else the credit's.
 
 ## Rules that must always hold
 1. No breach is missed. Three hours of real time can begin at any moment, and cross shows, log
@@ -54,6 +53,8 @@
   closes it, if any. So "A (feat. B feat. C)" is A, B and C, and "A (feat. B) & C" is A and "B & C".
 - A bracket that closes a later one of its own shape closes no other. So in "A (feat. B] (feat. C)",
   the "]" closes the first "(".
+- Rule 15 goes by what's left of a guest once a joining comma or dash is dropped. So a row for
+  "Wait," does nothing for "A feat. Wait, feat. B".
 - By rule 8, "The(feat. B)" is the same credit as "The The(feat. B)". So it splits too, though "The
   (feat. B)" stays whole. Its sides are spelled in lower case.
 - The comma or dash that's dropped from a first side matches as names do, so it may be "，", "–" or

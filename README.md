@@ -98,7 +98,7 @@ The list is refused, with its name and any line on standard error, if:
 - **Brackets** around that word are dropped, with or without a space before them. They may be round
   or square, and full-width too. A bracket is closed by one of its own shape, and by the other only
   if none follows. So "Boris [feat. Sunn O)))]" counts toward "Sunn O)))", and the typo "Drake
-  (feat. Rihanna]" toward Rihanna.
+  (feat. Rihanna]" toward Rihanna. A guest that has rows keeps all its own brackets.
 - **Repeats.** An artist's entries with the same moment and title are one play, however they're
   credited. An album's have to have the same lead too. The same track at another moment is another
   play.
@@ -122,9 +122,9 @@ These are by design, though each can hide a breach or raise a false alarm.
 - A name such as "10 Ft. Ganja Plant" or "Little Feat & Friends" is split unless it has rows.
 - "Drake feat. FT Island" can't be told from "Little Feat ft. Rihanna". Unless "FT Island" has rows,
   it counts toward "Drake feat." and "Island", and not toward Drake.
-- A name's own unpaired bracket can be taken for the credit's, even if the name has rows. "Boris
-  (feat. Sunn O))) feat. Merzbow)" counts toward "Sunn O))" and "Merzbow)". Use square brackets
-  there, or give the whole credit rows.
+- A name's own unpaired bracket can be taken for the credit's, unless the name is a guest and has
+  rows. With no row for "Sunn O)))", "Boris (feat. Sunn O))) feat. Merzbow)" counts toward "Sunn
+  O))" and "Merzbow)".
 - A name that an export garbled is another name.
 - Letters that only look accented, such as Swedish å, match the plain letter.
 - Starts that differ, even by a second, are two plays.

@@ -75,9 +75,10 @@ fn split_key(key: Str, rows: Aliases) -> (Name, Name)? {
 }
 
 fn split_spelling(credit: Str, rows: Aliases) -> (Name, Name)? {
-  pairs = pair_up(brackets_in(credit))
+  joints = joints_in(credit)
+  pairs = pair_up(outer_brackets(credit, joints, rows))
   var sides: (Name, Name)? = none
-  for joint in reverse joints_in(credit) {
+  for joint in reverse joints {
     (host, guest) = sides_at(joint, credit, pairs)
 
     // A side isn't a name if matching would ignore it, like the last of "Little Feat, The". That
@@ -184,6 +185,36 @@ fn sides_at(joint: Joint, credit: Str, pairs: [BracketPair]) -> (Text, Text) {
   }
 
   (host, guest)
+}
+
+// Leaves out those in a guest that has rows, such as "Sunn O)))".
+fn outer_brackets(credit: Str, joints: [Joint], rows: Aliases) -> List<(Int, Char)> {
+  var brackets = brackets_in(credit)
+  if brackets.is_empty() { return [] }
+
+  stops = joints.map(joint => joint.start) + [credit.size]
+  for index, joint in joints {
+    end = listed_guest_end(credit, joint.end, stops[index + 1..], rows) else continue
+    brackets.retain(((at, _)) => not (joint.end <= at < end))
+  }
+
+  brackets
+}
+
+// Finds the longest name that has rows and begins at `start`. It has to be a whole guest, so only
+// marks and spaces can come between it and one of the `stops`.
+fn listed_guest_end(credit: Str, start: Int, stops: [Int], rows: Aliases) -> Int? {
+  var found: Int? = none
+  for stop in stops {
+    (_, marks) = unicode.split_suffix_where(credit[start..stop], char => not is_in_word(char))
+    for end in stop - marks.size..=stop {
+      guest = Name(credit.slice(start, end) else continue)  // It's none inside a character.
+      if guest.key.size > rows.max_key_size { return found }
+      if rows.follow(guest) is not none { found = end }
+    }
+  }
+
+  found
 }
 
 // Returns the position of each, and its plain form.
