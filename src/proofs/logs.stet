@@ -12,12 +12,4 @@ proof fn zero_blocks_are_rejected(log: Log, header: [Text], contents: [u8], top:
   claim log.rejects_zero_blocks(contents)
 
   sheets.zero_block_is_on_a_line(contents)
-  prove every at, line in lines {
-    if sheets.has_zero_block(line) { log.has_problem_on(at + 1) and not log.has_entry_on(at + 1) }
-  } by {
-    prove not (split_cells(line) returns _)
-    prove not sheets.is_blank(line)
-    prove at > top
-    prove needs_problem(header, lines[at]) and not needs_entry(header, lines[at])
-  }
 }

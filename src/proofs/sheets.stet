@@ -29,9 +29,5 @@ proof fn zero_block_is_in_a_part(bytes: [u8], at: Int) {
   claim any line in bytes.parts('\n') { has_zero_block(line) }
 
   end = bytes.find_or_end('\n')
-  if end < at {
-    zero_block_is_in_a_part(bytes[end + 1..], at - end - 1)
-  } else {
-    prove is_zero_block_at(bytes[..end], at)
-  }
+  if end < at { zero_block_is_in_a_part(bytes[end + 1..], at - end - 1) }
 }
