@@ -210,7 +210,8 @@ The proofs rely on those of Stet's libraries, and they stop at these jobs, which
 The whole command is also compared with a slow model, for its breaches, problems and exit code. The
 generated logs have bad rows, half-filled entries, starts a microsecond either side of a window's
 edge, dates from 1969 to thousands of years ahead, the ends of 1989 and 2099, and a week of plays at
-any moment. They have guests too, and are checked with generated names lists and with `--day`.
+any moment. They have guests, brackets and blocks of zero bytes too, and are checked with generated
+names lists and with `--day`.
 
 All the logs are held in memory. 1,500,000 entries, or over eight years of radio, take about 6
 seconds and 0.8 GB. With a 10,000-row list and guests on a quarter of them, that's about 12 seconds.

@@ -83,3 +83,17 @@ awk 'BEGIN {
 }' > forks.csv
 "$PROGRAM" --artist-limit 60 --album-limit 2 --names forks.csv years.csv > out
 grep -q '^Result: clean' out
+
+# 100 MB of runs that are each one zero short of a block, and then 100 MB of zeros. Looking for a
+# block mustn't start again at each zero.
+{
+  head -n 2 years.csv
+  awk 'BEGIN { for (n = 0; n < 200000; n++) printf "%511sx", "" }' | tr ' ' '\000'
+  echo
+  head -c 100000000 /dev/zero
+} > zeros.csv
+code=0
+"$PROGRAM" --artist-limit 2 --album-limit 2 zeros.csv > out || code=$?
+[ "$code" = 3 ]
+grep -q 'zeros.csv:3: the line has 1 cell,' out
+grep -q 'zeros.csv:4: the line has a block of zero bytes' out
