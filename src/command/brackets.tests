@@ -1,6 +1,6 @@
 // Tests which brackets the command drops from a credit.
 import server/scenarios { CommandResult }
-import ../helpers { csv_of }
+import ../helpers { csv_of, names_csv_of }
 import ./machine { run }
 
 test "a bracket may touch the lead" with scenarios {
@@ -101,6 +101,47 @@ test "a bracket that's closed by the wrong shape is still dropped" with scenario
           1  2027-01-05T12:20:00Z  Little Feat ft. Rihanna  Track 3         Noon  log.csv:4
           2  2027-01-05T12:30:00Z  Little Feat              Track 4         Noon  log.csv:5
           3  2027-01-05T12:40:00Z  Sting feat. Little Feat  Track 5         Noon  log.csv:6
+
+      Logs:
+        log.csv: 5 entries checked (5 with no album)
+
+      Result: 2 breaches.
+
+      """,
+  }
+}
+
+test "a closing bracket that could be a listed guest's or the credit's is the guest's"
+    with scenarios {
+  log = csv_of([
+    "Noon,Sunn O))),,Track 1,2027-01-05T12:00:00Z",
+    "Noon,Boris (feat. Sunn O))) feat. Merzbow),,Track 2,2027-01-05T12:10:00Z",
+    "Noon,Boris (feat. Sunn O))),,Track 3,2027-01-05T12:20:00Z",
+    "Noon,Merzbow,,Track 4,2027-01-05T12:30:00Z",
+    "Noon,Drake (feat. Merzbow] (feat. Rihanna),,Track 5,2027-01-05T12:40:00Z",
+  ])
+
+  list = names_csv_of(["artist,Sunn O))),Sunn O)))"])
+  outcome = run("--artist-limit 2 --album-limit 2 --names names.csv log.csv", [
+    ("log.csv", log),
+    ("names.csv", list),
+  ])
+  expect outcome == CommandResult {
+    exit_code: 1,
+    stdout: """
+      Artist "Sunn O)))" went over the limit of 2 in three hours:
+        Breach: 3 plays in 0h 20m 00s (#1 to #3)
+          #  Start                 Artist                                 Title    Album  Show  Logged at
+          1  2027-01-05T12:00:00Z  Sunn O)))                              Track 1         Noon  log.csv:2
+          2  2027-01-05T12:10:00Z  Boris (feat. Sunn O))) feat. Merzbow)  Track 2         Noon  log.csv:3
+          3  2027-01-05T12:20:00Z  Boris (feat. Sunn O)))                 Track 3         Noon  log.csv:4
+
+      Artist "Merzbow" went over the limit of 2 in three hours:
+        Breach: 3 plays in 0h 30m 00s (#1 to #3)
+          #  Start                 Artist                                 Title    Album  Show  Logged at
+          1  2027-01-05T12:10:00Z  Boris (feat. Sunn O))) feat. Merzbow)  Track 2         Noon  log.csv:3
+          2  2027-01-05T12:30:00Z  Merzbow                                Track 4         Noon  log.csv:5
+          3  2027-01-05T12:40:00Z  Drake (feat. Merzbow] (feat. Rihanna)  Track 5         Noon  log.csv:6
 
       Logs:
         log.csv: 5 entries checked (5 with no album)

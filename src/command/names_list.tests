@@ -168,6 +168,10 @@ test "a bad list exits with 2, says where, and has no verdict" with scenarios {
       names_csv_of(["artist,Puff Daddy,Diddy", "band,Wings,Paul McCartney"]),
       `names.csv:3: the kind "band" isn't artist, album or shared`,
     ),
+    (
+      "\u{feff}\nkind,name,counts as,notes artist,Puff Daddy,Diddy,old\n",
+      "names.csv:2: the header has a kind or a time in it, so rows may have run into its line",
+    ),
     ("", "names.csv: it's empty, without even a header"),
   )
 

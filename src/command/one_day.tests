@@ -239,3 +239,35 @@ test "a bad date exits with 2, and has no report" with scenarios {
   outcome = run("--artist-limit 2 --album-limit 2 mon.csv {option}", [("mon.csv", monday)])
   expect outcome.exit_code == 2 and outcome.stdout == "" and outcome.stderr.contains("--day")
 }
+
+test "a day's breach may begin in the log of the day before" with scenarios {
+  late = csv_of([
+    "Late,Queen,Jazz,Mustapha,2027-01-04T20:00:00-05:00",
+    "Late,Queen,Innuendo,Headlong,2027-01-04T22:00:00-05:00",
+    "Late,Queen,The Game,Save Me,2027-01-04T22:30:00-05:00",
+  ])
+
+  night = csv_of(["Night,Queen,The Works,Radio Ga Ga,2027-01-05T00:30:00-05:00"])
+  outcome = run("--artist-limit 2 --album-limit 2 --day 2027-01-05 mon.csv tue.csv", [
+    ("mon.csv", late),
+    ("tue.csv", night),
+  ])
+  expect outcome == CommandResult {
+    exit_code: 1,
+    stdout: """
+      Artist "Queen" went over the limit of 2 in three hours:
+        Breach: 3 plays in 2h 30m 00s (#1 to #3)
+          #  Start                      Artist  Title        Album      Show   Logged at
+          1  2027-01-04T22:00:00-05:00  Queen   Headlong     Innuendo   Late   mon.csv:3
+          2  2027-01-04T22:30:00-05:00  Queen   Save Me      The Game   Late   mon.csv:4
+          3  2027-01-05T00:30:00-05:00  Queen   Radio Ga Ga  The Works  Night  tue.csv:2
+
+      Logs:
+        mon.csv: 3 entries checked
+        tue.csv: 1 entry checked
+
+      Result: 1 breach. This covers 2027-01-05 only.
+
+      """,
+  }
+}

@@ -87,3 +87,68 @@ test "a log that has lost its line ends isn't called clean" with scenarios {
 
   expect run("--artist-limit 2 --album-limit 1 flat.csv", [("flat.csv", flat)]).exit_code == 3
 }
+
+test "a spreadsheet's export is read, and each bad row is named by its line" with scenarios {
+  export = "\u{feff}\r\n"
+    + ",,,,,\r\n"
+    + "Start,Label,TITLE,Album,Artist,Show\r\n"
+    + "2027-01-05 12:00:00-0500,EMI,Mustapha,Jazz,Queen,Noon\r\n"
+    + "\r\n"
+    + "2027-01-05T12:10:00-00:00,EMI,Jealousy,Jazz,Queen,Noon\r\n"
+    + "2027-01-05T12:20:00-05:00,CBS,Fantasy,All 'n All,Earth, Wind & Fire,Noon\r\n"
+    + "2027-01-05T12:30:00-05,CBS,September,,\"Earth, Wind & Fire\",Noon"
+
+  outcome = run("--artist-limit 2 --album-limit 2 export.csv", [("export.csv", export)])
+  expect outcome == CommandResult {
+    exit_code: 3,
+    stdout: """
+      Couldn't be checked:
+        export.csv:6: the start time "2027-01-05T12:10:00-00:00" has an unknown offset from UTC
+        export.csv:7: the line has 7 cells, and the header has 6
+
+      Logs:
+        export.csv: 2 entries checked (1 with no album), 2 problems
+
+      Result: incomplete. No breach was found, but 2 problems may hide one.
+
+      """,
+  }
+}
+
+test "a log that's empty or missing, or has a bad header, is one problem" with scenarios {
+  files: List<(Str, Text)> = [
+    ("empty.csv", "\n,,\n"),
+    ("short.csv", "\nshow,artist,title,start\nNoon,Queen,Mustapha,2027-01-05T12:00:00Z\n"),
+    (
+      "flat.csv",
+      "show,artist,album,title,start,notes Noon,Queen,Jazz,Mustapha,2027-01-05T12:00:00Z,request\n",
+    ),
+    ("both.csv", "Noon,Queen,Jazz,Mustapha,2027-01-05T12:00:00Z\n"),
+    ("bare.csv", "show,artist,album,title,start\n"),
+  ]
+
+  logs = "empty.csv short.csv flat.csv both.csv gone.csv bare.csv"
+  outcome = run("--artist-limit 2 --album-limit 2 {logs}", files)
+  expect outcome == CommandResult {
+    exit_code: 3,
+    stdout: """
+      Couldn't be checked:
+        empty.csv: it's empty, without even a header
+        short.csv:2: the header has no "album" column
+        flat.csv:1: the header has a time in it, so entries may have run into its line
+        both.csv:1: the header has no "show" column
+        gone.csv: it can't be read: no such file or folder
+
+      Logs:
+        empty.csv: 0 entries checked, 1 problem
+        short.csv: 0 entries checked, 1 problem
+        flat.csv: 0 entries checked, 1 problem
+        both.csv: 0 entries checked, 1 problem
+        gone.csv: 0 entries checked, 1 problem
+        bare.csv: 0 entries checked
+
+      Result: incomplete. No breach was found, but 5 problems may hide one.
+
+      """,
+  }
+}
