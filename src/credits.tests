@@ -17,7 +17,7 @@ test "a credit splits at each of the words, in any case, and in brackets or not"
   expect sides_of("Drake {opening}{word} Rihanna{closing}") == ["Drake", "Rihanna"]
 }
 
-test "it splits at the last word that has a name on both sides" {
+test "with no rows, a credit splits at the last word that has a name on both sides" {
   (credit, host, guest) = each(
     ("Little Feat (ft. Bonnie Raitt)", "Little Feat", "Bonnie Raitt"),
     ("Bonnie Raitt (feat. Little Feat)", "Bonnie Raitt", "Little Feat"),
@@ -32,7 +32,7 @@ test "it splits at the last word that has a name on both sides" {
   expect sides_of(credit) == [host, guest]
 }
 
-test "but first at the first word whose guest has rows" {
+test "a credit splits at the first word whose guest has rows" {
   rows: List<Text> = ["artist,C,One", "artist,B ft C,Two", "artist,A ft B,Duo", "album,Y ft Z,Hits"]
   expect artists_in("A ft B ft C", rows) == ["A", "Two"]
   expect artists_in("X (ft The B FT Ć) ft Y", rows) == ["X", "Two", "Y"]
@@ -56,7 +56,7 @@ test "a guest's opening The isn't a side, but any other The is part of one" {
   expect sides_of(credit) == [host, guest]
 }
 
-test "anything else stays whole" {
+test "a credit with no joining word between two names stays whole" {
   credit = each(
     "",
     "Little Feat",
@@ -129,7 +129,7 @@ test "the space before a dash is any that matching sees" {
   expect sides_of(credit).map(side => names.key(side)) == ["a &", "b"]
 }
 
-test "other marks stay, and so does one that's the whole side" {
+test "a side keeps any mark but a joining comma or dash, and one that's all it has" {
   (credit, host, guest) = each(
     ("-M- feat. Sting", "-M-", "Sting"),
     ("-M- - feat. Sting", "-M-", "Sting"),

@@ -112,17 +112,17 @@ test "a row with a block of zero bytes is one problem, whatever else it holds" {
   expect parse("a.csv", contents).entries.map(entry => entry.line) == [3]
 }
 
-test "so is one where the block cuts a character in two" {
+test "a block of zero bytes that cuts a character in two is reported as a block" {
   expect problems_in(concat([header, "Drive,Bj", [0xc3], zeros(512)])) == ["2: {zeroed}"]
 }
 
-test "a header with such a block is a bad header" {
+test "a header with a block of zero bytes is a bad header" {
   contents = "{header.trim()},no{zeros(512)}tes\n{good_row.trim()},\n"
   expect problems_in(each(contents, zeros(512))) == ["1: {zeroed}"]
   expect parse("a.csv", contents).entries == []
 }
 
-test "shorter runs of zero bytes are padding, however many a row has" {
+test "runs of fewer than 512 zero bytes are padding, however many a row has" {
   padding = zeros(511)
   row = "Drive,Queen{padding},Jazz{padding},{padding},2027-01-06T14:05:00Z"
   log = parse("a.csv", header + row)

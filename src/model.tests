@@ -398,7 +398,7 @@ test "the report has exactly the model's breaches" (
   expect_agreement(played.map(((track, slot)) => Row { track, start: slot * step }), artist, album)
 }
 
-test "and when many entries share a moment, and some are half filled" (
+test "the model agrees when many entries share a moment, and some are half filled" (
   played: List<(Track, Bool, Bool)>,
   artist: Small,
   album: Small,
@@ -420,7 +420,7 @@ fn without_flaws(list: [Listing]) -> List<Listing> {
   kept
 }
 
-test "and with any names list" (
+test "the model agrees with any names list" (
   played: List<(Track, Small, Bool)>,
   list: ShortList,
   is_mended: Bool,
@@ -435,7 +435,7 @@ test "and with any names list" (
 }
 
 // These plays are around midnight, so a start's zone often decides which date it has.
-test "and on one day, whose breaches may cross midnight" (
+test "the model agrees on one day, whose breaches may cross midnight" (
   played: List<(Track, Small, Bool)>,
   list: ShortList,
   artist: Small,
@@ -471,7 +471,7 @@ table Nudge    | micros: Int {
   second_late  | second
 }
 
-test "and on other days, just off the grid, and among bad rows" (
+test "the model agrees on far-off days, just off the grid, and among bad rows" (
   played: List<(Track, Day, Slot, Nudge, Damage?)>,
   artist: Small,
   album: Small,
@@ -485,8 +485,12 @@ test "and on other days, just off the grid, and among bad rows" (
 }
 
 // Generated lists are short, so this makes a station's week, with starts at any microsecond.
-test "and over a week of logs" (seed: u32, list: ShortList, artist: Small, album: Small)
-    with scenarios {
+test "the model agrees over a week of logs" (
+  seed: u32,
+  list: ShortList,
+  artist: Small,
+  album: Small,
+) with scenarios {
   var rng = random.new(seed), rows = List<Row>()
   for _ in 0..200 {
     track = Track {

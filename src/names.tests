@@ -21,7 +21,7 @@ test "the padding that a file's tag leaves isn't part of a name" {
   expect key("\u{0}") == ""
 }
 
-test "words and punctuation still count" {
+test "a name's words and punctuation count" {
   expect key("Cage the Elephant") != key("Cage Elephant")
   expect key("Queen") != key("Queen & David Bowie")
   expect key("+") != key("÷")
@@ -46,7 +46,7 @@ test "and is a word beside any mark, but not beside a letter or a digit" {
   expect (key("a and{char} b") == key("a &{char} b")) == not is_in_word
 }
 
-test "nothing else stands for and" {
+test "only & stands for the word and" {
   other = each("+", "'n'", "n", "an", "andand", "and and", "&&", "")
   expect key("Dan {other} Shay") != key("Dan & Shay")
 }
@@ -62,7 +62,7 @@ test "any name is the same with one The before it, after it or both" (middle: Te
   }
 }
 
-test "any other The is part of the name" (middle: Text) {
+test "a The that neither opens nor closes a name is part of it, and so is a second" (middle: Text) {
   name = "a{middle}z"
   others: List<Text> = [
     "The The {name}",
@@ -90,7 +90,7 @@ test "every style of apostrophe is the same" {
   expect key("Don{mark}t") == "don't"
 }
 
-test "so is what's typed for an apostrophe in other scripts" {
+test "what's typed for an apostrophe in other scripts is an apostrophe" {
   mark = each(
     "\u{2b9}\u{2bd}\u{2be}\u{2bf}\u{2ca}\u{2cb}\u{55a}\u{5f3}\u{1fbd}\u{1fbf}\u{1ffe}\u{275b}\u{275c}\u{a78b}\u{a78c}".char_list()
   )
