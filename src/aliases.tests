@@ -1,3 +1,5 @@
+import ./helpers { ends_of }
+
 fn rows_of(pairs: [(Str, Str)]) -> List<Row> {
   var rows = List<Row>()
   for at, (name, counts_as) in pairs {
@@ -5,11 +7,6 @@ fn rows_of(pairs: [(Str, Str)]) -> List<Row> {
   }
 
   rows
-}
-
-fn ends_of(aliases: Aliases, name: Str) -> List<Text> {
-  ends = aliases.follow(Name(name)) else return []
-  ends.map(end => end.written)
 }
 
 test "rows are followed in order, and the first to reach a name spells it" {

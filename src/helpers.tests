@@ -1,4 +1,6 @@
+import ./aliases { Aliases }
 import ./logs { Log }
+import ./names { Name }
 
 pub const header = "show,artist,album,title,start\n"
 
@@ -7,5 +9,11 @@ pub fn csv_of(rows: [Str]) -> Text { header + rows.join("\n") + "\n" }
 pub fn log_of(rows: [Str]) -> Log { logs.parse("log.csv", csv_of(rows)) }
 
 pub fn names_csv_of(rows: [Str]) -> Text { "kind,name,counts as\n" + rows.join("\n") + "\n" }
+
+// Returns the names that this one counts as, as they're spelled. One with no rows has none.
+pub fn ends_of(rows: Aliases, name: Str) -> List<Text> {
+  ends = rows.follow(Name(name)) else return []
+  ends.map(end => end.written)
+}
 
 pub fn zeros(count: Size) -> Text { "\u{0}".repeat(count) }

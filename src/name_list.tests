@@ -1,13 +1,8 @@
-import ./helpers { names_csv_of, zeros }
+import ./helpers { ends_of, names_csv_of, zeros }
 
 fn refusal_of(contents: [u8]) -> Text? {
   _ = parse(contents) catch refusal { return "{refusal.line else 0}: {refusal.message}" }
   none
-}
-
-fn ends_of(rows: Aliases, name: Str) -> List<Text> {
-  ends = rows.follow(Name(name)) else return []
-  ends.map(end => end.written)
 }
 
 test "a spreadsheet's export is read, and each kind is kept apart" {

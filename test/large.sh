@@ -1,6 +1,7 @@
 #!/bin/sh
 # Runs the built program on years of logs, and on one artist played without a pause.
 set -eu
+. "$(dirname "$0")/helpers.sh"
 
 # Prints a log of $1 plays that are $2 seconds apart, with $3 artists taking turns.
 make_log() {
@@ -23,22 +24,18 @@ make_log() {
 # An artist comes round every 90 minutes, so each window is exactly at the limit. The log is given
 # twice, so every play is repeated too.
 make_log 300000 180 30 > years.csv
-"$PROGRAM" --artist-limit 2 --album-limit 2 years.csv years.csv > out
+expect_exit 0 "$PROGRAM" --artist-limit 2 --album-limit 2 years.csv years.csv
 grep -q '^Result: clean' out
 
 # Each full window has 10,800 plays and is a breach, but the report lists a play only once a rule.
 make_log 100000 1 1 > marathon.csv
-code=0
-"$PROGRAM" --artist-limit 4 --album-limit 3 marathon.csv > out || code=$?
-[ "$code" = 1 ]
+expect_exit 1 "$PROGRAM" --artist-limit 4 --album-limit 3 marathon.csv
 grep -q '^Result: 178,402 breaches' out
 [ "$(grep -c 'marathon.csv:[0-9]' out)" = 200000 ]
 
 # The second day has the last 13,600 plays, and each ends one breach. Telling which breaches have a
 # play on it mustn't take a search of each.
-code=0
-"$PROGRAM" --artist-limit 4 --album-limit 3 --day 2025-01-02 marathon.csv > out || code=$?
-[ "$code" = 1 ]
+expect_exit 1 "$PROGRAM" --artist-limit 4 --album-limit 3 --day 2025-01-02 marathon.csv
 grep -q '^Result: 27,200 breaches. This covers 2025-01-02 only.$' out
 [ "$(grep -c 'marathon.csv:[0-9]' out)" = $((2 * (13600 + 10799))) ]
 
@@ -46,9 +43,7 @@ grep -q '^Result: 27,200 breaches. This covers 2025-01-02 only.$' out
 # full entry mustn't take a search of them all.
 make_log 100000 0 1 > full.csv
 sed 's/,Artist 0,/,,/' full.csv > half.csv
-code=0
-"$PROGRAM" --artist-limit 100000 --album-limit 100000 half.csv full.csv > out || code=$?
-[ "$code" = 3 ]
+expect_exit 3 "$PROGRAM" --artist-limit 100000 --album-limit 100000 half.csv full.csv
 grep -q '^Result: incomplete. No breach was found, but 100,000 problems' out
 
 # Each list has 10,000 rows. In the first, every artist and album is the start of one long chain.
@@ -57,19 +52,15 @@ awk 'BEGIN {
   for (n = 0; n < 5000; n++) printf "artist,Artist %d,Artist %d\nalbum,Album %d,Album %d\n", n, n + 1, n, n + 1
 }' > chain.csv
 make_log 300000 180 5000 | sed 's/,Album/ feat. Guest,Album/' > guests.csv
-"$PROGRAM" --artist-limit 60 --album-limit 60 --names chain.csv guests.csv > out
+expect_exit 0 "$PROGRAM" --artist-limit 60 --album-limit 60 --names chain.csv guests.csv
 grep -q '^Result: clean' out
-code=0
-"$PROGRAM" --artist-limit 60 --album-limit 59 --names chain.csv guests.csv > out || code=$?
-[ "$code" = 1 ]
+expect_exit 1 "$PROGRAM" --artist-limit 60 --album-limit 59 --names chain.csv guests.csv
 grep -q '^Album "Album 5000" went over' out
 grep -q '^Result: 299,941 breaches' out
 
 # One more row closes the chain.
 echo 'artist,Artist 5000,Artist 0' >> chain.csv
-code=0
-"$PROGRAM" --artist-limit 2 --album-limit 2 --names chain.csv years.csv > out 2> err || code=$?
-[ "$code" = 2 ]
+expect_exit 2 "$PROGRAM" --artist-limit 2 --album-limit 2 --names chain.csv years.csv
 [ ! -s out ]
 grep -q 'chain.csv:2: the rows lead in a circle' err
 
@@ -81,7 +72,7 @@ awk 'BEGIN {
     printf "artist,Side %d,Artist %d\n", n, n / 2 + 1
   }
 }' > forks.csv
-"$PROGRAM" --artist-limit 60 --album-limit 2 --names forks.csv years.csv > out
+expect_exit 0 "$PROGRAM" --artist-limit 60 --album-limit 2 --names forks.csv years.csv
 grep -q '^Result: clean' out
 
 # 100 MB of runs that are each one zero short of a block, and then 100 MB of zeros. Looking for a
@@ -92,8 +83,6 @@ grep -q '^Result: clean' out
   echo
   head -c 100000000 /dev/zero
 } > zeros.csv
-code=0
-"$PROGRAM" --artist-limit 2 --album-limit 2 zeros.csv > out || code=$?
-[ "$code" = 3 ]
+expect_exit 3 "$PROGRAM" --artist-limit 2 --album-limit 2 zeros.csv
 grep -q 'zeros.csv:3: the line has 1 cell,' out
 grep -q 'zeros.csv:4: the line has a block of zero bytes' out
