@@ -3,6 +3,7 @@ part proofs/credits
 
 import unicode
 import ./aliases { Aliases }
+import ./brackets { Bracket }
 import ./names { Name }
 
 // Returns each artist once, in the credit's order and then the rows'. A blank credit has none.
@@ -76,7 +77,7 @@ fn split_key(key: Str, rows: Aliases) -> (Name, Name)? {
 
 fn split_spelling(credit: Str, rows: Aliases) -> (Name, Name)? {
   joints = joints_in(credit)
-  pairs = pair_up(outer_brackets(credit, joints, rows))
+  pairs = brackets.pair_up(outer_brackets(credit, joints, rows))
   var sides: (Name, Name)? = none
   for joint in reverse joints {
     (host, guest) = sides_at(joint, credit, pairs)
@@ -140,7 +141,7 @@ fn is_after_name(before: Str, previous: Joint?) -> Bool {
 
 // An accent or an invisible character reads as nothing, so it doesn't end a word.
 fn is_in_word(char: Char) -> Bool {
-  names.reading(char).chars.all(each => names.is_in_word(each))
+  names.reading(char).chars.all(each => names.is_letter_or_digit(each))
 }
 
 fn without_full_stop(text: Str) -> Str {
@@ -168,7 +169,7 @@ fn without_joining_mark(host: Str) -> Str {
 }
 
 // Drops each bracket that's open at the joint, and the one that closes it.
-fn sides_at(joint: Joint, credit: Str, pairs: [BracketPair]) -> (Text, Text) {
+fn sides_at(joint: Joint, credit: Str, pairs: [brackets.Pair]) -> (Text, Text) {
   around = pairs.filter(pair => pair.is_open_at(joint.start))
   dropped = Set.of(around.map(pair => pair.opening) + around.filter_map(pair => pair.closing))
   var host = "", guest = ""
@@ -187,18 +188,19 @@ fn sides_at(joint: Joint, credit: Str, pairs: [BracketPair]) -> (Text, Text) {
   (host, guest)
 }
 
-// Leaves out those in a guest that has rows, such as "Sunn O)))".
-fn outer_brackets(credit: Str, joints: [Joint], rows: Aliases) -> List<(Int, Char)> {
-  var brackets = brackets_in(credit)
-  if brackets.is_empty() { return [] }
+// Returns the brackets that are the credit's own: all but those in a guest that has rows, such as
+// "Sunn O)))".
+fn outer_brackets(credit: Str, joints: [Joint], rows: Aliases) -> List<Bracket> {
+  var outer = brackets.find_all(credit)
+  if outer.is_empty() { return [] }
 
   stops = joints.map(joint => joint.start) + [credit.size]
   for index, joint in joints {
     end = listed_guest_end(credit, joint.end, stops[index + 1..], rows) else continue
-    brackets.retain(((at, _)) => not (joint.end <= at < end))
+    outer.retain(bracket => not (joint.end <= bracket.at < end))
   }
 
-  brackets
+  outer
 }
 
 // Finds the longest name that has rows and begins at `start`. It has to be a whole guest, so only
@@ -215,48 +217,4 @@ fn listed_guest_end(credit: Str, start: Int, stops: [Int], rows: Aliases) -> Int
   }
 
   found
-}
-
-// Returns the position of each, and its plain form.
-fn brackets_in(credit: Str) -> List<(Int, Char)> {
-  var brackets = List<(Int, Char)>()
-  for (at, char) in unicode.char_indices(credit) {
-    if names.is_in_word(char) { continue }
-    mark = names.reading(char)
-    if mark is "(" | ")" | "[" | "]" { brackets.push((at, Char(mark[0]))) }
-  }
-
-  brackets
-}
-
-// The positions of an opening bracket and of the one that closes it, if any.
-data BracketPair { opening: Int, closing: Int? }
-
-fn BracketPair.is_open_at(self, at: Int) -> Bool {
-  @opening < at and not (@closing is some(closing) and closing < at)
-}
-
-// A bracket is closed by one of its own shape. Only those that are left over pair up across shapes.
-fn pair_up(take brackets: List<(Int, Char)>) -> List<BracketPair> {
-  var pairs = List<BracketPair>(), unpaired = brackets
-  for (openings, closings) in [("(", ")"), ("[", "]"), ("([", ")]")] {
-    var opened = List<(Int, Char)>(), skipped = List<(Int, Char)>()
-    for (at, mark) in unpaired {
-      if openings.chars.has(mark) {
-        opened.push((at, mark))
-      } else if closings.chars.has(mark) and opened.pop() is some((opening, _)) {
-        pairs.push(BracketPair { opening, closing: at })
-      } else {
-        skipped.push((at, mark))
-      }
-    }
-
-    unpaired = (opened + skipped).sorted()
-  }
-
-  for (at, mark) in unpaired {
-    if mark is '(' | '[' { pairs.push(BracketPair { opening: at, closing: none }) }
-  }
-
-  pairs
 }

@@ -75,8 +75,8 @@ pub fn reading(char: Char) -> Text {
 fn with_ampersands(name: Str) -> Text {
   var spelled = "", rest = name
   while not rest.is_empty() {
-    (word, after_word) = unicode.split_prefix_where(rest, char => is_in_word(char))
-    (gap, after_gap) = unicode.split_prefix_where(after_word, char => not is_in_word(char))
+    (word, after_word) = unicode.split_prefix_where(rest, char => is_letter_or_digit(char))
+    (gap, after_gap) = unicode.split_prefix_where(after_word, char => not is_letter_or_digit(char))
     spelled.add(if word == "and" { "&" } else { word })
     spelled.add(gap)
     rest = after_gap
@@ -85,7 +85,7 @@ fn with_ampersands(name: Str) -> Text {
   spelled.replace("&", " & ")
 }
 
-pub fn is_in_word(char: Char) -> Bool { unicode.is_letter(char) or unicode.is_digit(char) }
+pub fn is_letter_or_digit(char: Char) -> Bool { unicode.is_letter(char) or unicode.is_digit(char) }
 
 // Drops one closing ", the" and then one opening "the", unless nothing would be left. The name is
 // in lower case, with single spaces between its words and none around them.
