@@ -4,6 +4,7 @@ part proofs/credits
 import unicode
 import ./aliases { Aliases }
 import ./brackets { Bracket }
+import ./joints { Joint }
 import ./names { Name }
 
 // Returns each artist once, in the credit's order and then the rows'. A blank credit has none.
@@ -76,15 +77,14 @@ fn split_key(key: Str, rows: Aliases) -> (Name, Name)? {
 }
 
 fn split_spelling(credit: Str, rows: Aliases) -> (Name, Name)? {
-  joints = joints_in(credit)
-  pairs = brackets.pair_up(outer_brackets(credit, joints, rows))
+  all_joints = joints.find_all(credit)
+  pairs = brackets.pair_up(outer_brackets(credit, all_joints, rows))
   var sides: (Name, Name)? = none
-  for joint in reverse joints {
+  for joint in reverse all_joints {
     (host, guest) = sides_at(joint, credit, pairs)
 
-    // A side isn't a name if matching would ignore it, like the last of "Little Feat, The". That
-    // shows when it's put beside a name, here "x".
-    if names.key("x {guest}") == "x" { continue }
+    // The last side of "Little Feat, The" is no name.
+    if names.is_ignored_ending(guest) { continue }
 
     guest_name = Name(unicode.trim(guest))
     if sides is none or rows.follow(guest_name) is not none {
@@ -96,60 +96,6 @@ fn split_spelling(credit: Str, rows: Aliases) -> (Name, Name)? {
   }
 
   sides
-}
-
-// Where a "feat", "ft" or "featuring" is in a credit, with any full stop after it.
-data Joint { start: Int, end: Int }
-
-// Finds those that come after a name.
-fn joints_in(credit: Str) -> List<Joint> {
-  var joints = List<Joint>(), rest = credit
-  while not rest.is_empty() {
-    (_, from_word) = unicode.split_prefix_where(rest, char => not is_in_word(char))
-    (word, after) = unicode.split_prefix_where(from_word, char => is_in_word(char))
-    rest = without_full_stop(after)
-    if not is_joining_word(word) { continue }
-
-    joint = Joint { start: credit.size - from_word.size, end: credit.size - rest.size }
-    if is_after_name(credit[..joint.start], joints.last()) { joints.push(joint) }
-  }
-
-  joints
-}
-
-fn is_joining_word(word: Str) -> Bool {
-  // A key is slow to make, and most words plainly aren't one of these.
-  if word.is_ascii() and not word.has('f') and not word.has('F') { return false }
-  names.key(word) is "feat" | "ft" | "featuring"
-}
-
-// An opening "The" isn't a name, whether it's the credit's or a guest's, as in "Sting feat. The Ft.
-// Worth Symphony".
-fn is_after_name(before: Str, previous: Joint?) -> Bool {
-  // Between two "x"s, no "the" is ignored.
-  padded = names.key("x {before[(previous?.end else 0)..]} x")
-  side = padded[1..padded.size - 1]
-
-  // A guest begins after any bracket that closes on its word, as in "A (feat.) The Ft. B".
-  opened = if previous is none { side } else { side[side.skip(0, ascii_set(" )]"))..] }
-  match opened.trim_chars(ascii_set(" ([")) {
-    "the" => false
-    "" => previous is not none  // as in "Little Feat ft. Rihanna"
-    else => true
-  }
-}
-
-// An accent or an invisible character reads as nothing, so it doesn't end a word.
-fn is_in_word(char: Char) -> Bool {
-  names.reading(char).chars.all(each => names.is_letter_or_digit(each))
-}
-
-fn without_full_stop(text: Str) -> Str {
-  if text.chars.first() is some(first) and names.reading(first) == "." {
-    text[first.utf8_size()..]
-  } else {
-    text
-  }
 }
 
 // Drops one closing comma, or one closing dash with a space before it, unless nothing would be
@@ -190,12 +136,12 @@ fn sides_at(joint: Joint, credit: Str, pairs: [brackets.Pair]) -> (Text, Text) {
 
 // Returns the brackets that are the credit's own: all but those in a guest that has rows, such as
 // "Sunn O)))".
-fn outer_brackets(credit: Str, joints: [Joint], rows: Aliases) -> List<Bracket> {
+fn outer_brackets(credit: Str, all_joints: [Joint], rows: Aliases) -> List<Bracket> {
   var outer = brackets.find_all(credit)
   if outer.is_empty() { return [] }
 
-  stops = joints.map(joint => joint.start) + [credit.size]
-  for index, joint in joints {
+  stops = all_joints.map(joint => joint.start) + [credit.size]
+  for index, joint in all_joints {
     end = listed_guest_end(credit, joint.end, stops[index + 1..], rows) else continue
     outer.retain(bracket => not (joint.end <= bracket.at < end))
   }
@@ -208,7 +154,8 @@ fn outer_brackets(credit: Str, joints: [Joint], rows: Aliases) -> List<Bracket> 
 fn listed_guest_end(credit: Str, start: Int, stops: [Int], rows: Aliases) -> Int? {
   var found: Int? = none
   for stop in stops {
-    (_, marks) = unicode.split_suffix_where(credit[start..stop], char => not is_in_word(char))
+    (_, marks) =
+      unicode.split_suffix_where(credit[start..stop], char => not joints.is_in_word(char))
     for end in stop - marks.size..=stop {
       guest = Name(credit.slice(start, end) else continue)  // It's none inside a character.
       if guest.key.size > rows.max_key_size { return found }

@@ -63,6 +63,13 @@ pub fn plain_spelling(name_key: Str) -> Text {
   spellings.first_where(spelling => key(spelling) == name_key) else name_key
 }
 
+// What some words become in the middle of a key, where no "The" is ignored. It's worked out by
+// putting them between two names.
+pub fn inner_key(words: Str) -> Text {
+  padded = key("x {words} x")
+  padded[1..padded.size - 1].trim()
+}
+
 // What a character becomes in the middle of a key. It's empty for one that's ignored.
 pub fn reading(char: Char) -> Text {
   if char is ' '..='_' | 'a'..='}' { return "{char.lower_ascii()}" }
@@ -86,6 +93,9 @@ fn with_ampersands(name: Str) -> Text {
 }
 
 pub fn is_letter_or_digit(char: Char) -> Bool { unicode.is_letter(char) or unicode.is_digit(char) }
+
+// Whether matching would ignore all of this text if it came after a name.
+pub fn is_ignored_ending(text: Str) -> Bool { inner_key(text) is "" | ",the" | ", the" }
 
 // Drops one closing ", the" and then one opening "the", unless nothing would be left. The name is
 // in lower case, with single spaces between its words and none around them.

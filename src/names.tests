@@ -82,6 +82,17 @@ test "The stays if nothing would be left" {
   expect key(", The") == ", the"
 }
 
+test "in the middle of a key, every The counts" {
+  expect inner_key(" The Beatles,  THE ") == "the beatles, the"
+  expect inner_key(each("", " \u{200b}")) == ""
+}
+
+test "an ending is ignored exactly when it leaves a name's key as it was" (other: Text) {
+  for ending in [other, "{other}, The", ",{other}the", ", The{other}", "{other}The"] {
+    expect is_ignored_ending(ending) == (key("Queen {ending}") == "queen")
+  }
+}
+
 test "every style of apostrophe is the same" {
   mark = each(
     "`\u{b4}\u{384}\u{1ffd}\u{2bb}\u{2bc}‘’\u{201a}\u{201b}\u{2032}\u{2039}\u{203a}\u{ff07}\u{ff40}".char_list()
