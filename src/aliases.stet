@@ -12,6 +12,8 @@ pub data Circle { row: Row }
 // Where a name's rows end. Many names can share one long list.
 type Ends = Frozen<List<Frozen<Name>>>
 
+// No name whose key is longer than `max_key_size` has rows. A search for a guest that has rows
+// stops there, or it would try every longer part of a credit with many guests.
 pub type Aliases { ends: Map<Text, Ends>, pub readonly max_key_size: Int }
   claim every _, found in @ends { names.are_distinct(found.value) }
   claim every key, _ in @ends { key.size <= @max_key_size }

@@ -17,3 +17,23 @@ pub fn ends_of(rows: Aliases, name: Str) -> List<Text> {
 }
 
 pub fn zeros(count: Size) -> Text { "\u{0}".repeat(count) }
+
+// The pieces that credits are drawn from. Each has two spellings that match.
+pub table Piece | plain: Str  | fancy: Str {
+  name          | "a"         | "Á"
+  word          | " b "       | "\u{a0} B\t"
+  the           | " the "     | " THE "
+  feat          | " feat"     | " Fe\u{301}\u{200b}at"
+  ft            | " ft"       | " ＦＴ"
+  featuring     | "featuring" | "FEATURING\u{0}"
+  stop          | "."         | "\u{200b}．"
+  comma         | ","         | "，"
+  dash          | "-"         | "\u{200b}–"
+  quote         | "'"         | "\u{2bc}"
+  ampersand     | "&"         | " and "
+  open_round    | "("         | "（"
+  close_round   | ")"         | "）"
+  open_square   | "["         | "［"
+  close_square  | "]"         | "］"
+  space         | " "         | "\u{3000}"
+}

@@ -6,6 +6,7 @@ import ./logs { Entry }
 import ./name_list { NameList }
 import ./names { Name }
 import ./plays
+import ./splits
 
 pub type Rule = artist | album
 
@@ -126,7 +127,7 @@ pub fn of_entries(entries: [Frozen<Entry>], rule: Rule, list: NameList) -> List<
         and artists == credits.artists_of(credit, list.artists)
     }
 
-    artists = if credits.may_split(entry.artist.key) {
+    artists = if splits.may_split(entry.artist.key) {
       known.get_or_insert_by(entry.artist, () => credits.artists_of(entry.artist, list.artists))
     } else {
       credits.artists_of(entry.artist, list.artists)

@@ -11,8 +11,8 @@ spec data Working { answers: List<Answer> }
 spec fn Answer.is_direct(self, rows: Aliases) -> Bool {
   if @credit.size == 0 { return @artists.size == 0 }
   if rows.has_rows(@credit) { return @artists == rows.ends_of(@credit) }
-  split_key(@credit, rows) returns _
-    and split_key(@credit, rows) is none
+  splits.split_key(@credit, rows) returns _
+    and splits.split_key(@credit, rows) is none
     and @artists is [only]
     and only.key == @credit
 }
@@ -21,8 +21,8 @@ spec fn Answer.is_direct(self, rows: Aliases) -> Bool {
 spec fn Answer.joins(self, left: Answer, right: Answer, rows: Aliases) -> Bool {
   @credit.size > 0
     and not rows.has_rows(@credit)
-    and split_key(@credit, rows) returns _
-    and split_key(@credit, rows) is some((host, guest))
+    and splits.split_key(@credit, rows) returns _
+    and splits.split_key(@credit, rows) is some((host, guest))
     and left.credit == host.key
     and right.credit == guest.key
     and are_alike(@artists, left.artists + right.artists)
