@@ -4,7 +4,7 @@ part proofs/logs
 import time { Date }
 import unicode
 import ./names { Name }
-import ./sheets { Flaw, cell_under, column_of, find_column, split_cells }
+import ./sheets { Flaw, Sheet, cell_under, column_of, find_column, split_cells }
 
 pub data Entry {
   log_name: Text,
@@ -42,12 +42,13 @@ pub fn Log.unreadable(name: Str, message: Str) -> Log {
   Log { name, problems: [Problem { line: none, message }] }
 }
 
-spec fn is_header(cells: [Text]) -> Bool {
+spec fn is_header(line: [u8], cells: [Text]) -> Bool {
   sheets.has_one_column(cells, "show")
     and sheets.has_one_column(cells, "artist")
     and sheets.has_one_column(cells, "album")
     and sheets.has_one_column(cells, "title")
     and sheets.has_one_column(cells, "start")
+    and not sheets.has_time_of_day(line)
 }
 
 // The start begins with a year from 1990 to 2099.
@@ -139,15 +140,13 @@ spec fn Log.rejects_zero_blocks(self, contents: [u8]) -> Bool {
 // - The claims take a line's cells and a name's key as given. Working those out is only tested.
 pub fn parse(name: Str, contents: [u8]) -> Log {
   spec written = sheets.lines_of(contents)
-  spec top = written.find_where(line => not sheets.is_blank(line))
 
   claim result.name == name
 
   // No row is lost, changed or made up. A log with no header has a problem and nothing else.
-  claim if top is some(at)
+  claim if sheets.top_of(contents) is some(at)
       and split_cells(written[at]) returns header
-      and is_header(header)
-      and not sheets.has_time_of_day(written[at]) {
+      and is_header(written[at], header) {
     result.accounts_for(header, written, at + 1, written.size)
       and result.is_drawn_from(header, written, at + 1, written.size)
   } else {
@@ -159,7 +158,7 @@ pub fn parse(name: Str, contents: [u8]) -> Log {
   claim if result.problems.is_empty() {
     every at, line in written {
       not sheets.has_writing(line)
-        or (top == at and not sheets.has_time_of_day(line))
+        or (sheets.top_of(contents) == at and not sheets.has_time_of_day(line))
         or any entry in result.entries {
           entry.line == at + 1
             and entry.artist.key.size > 0
@@ -171,32 +170,47 @@ pub fn parse(name: Str, contents: [u8]) -> Log {
 
   claim result.rejects_zero_blocks(contents)
 
-  lines = (contents.strip_prefix("\u{feff}") else contents).split('\n').list()
-  prove lines == written
-  first = lines.find_where(line => not sheets.is_skipped(line))
-    else return Log.unreadable(name, "it's empty, without even a header")
-  prove top == first
-  columns = find_columns(split_cells(lines[first])) catch flaw {
-    return Log { name, problems: [Problem { line: first + 1, message: flaw.message }] }
+  Sheet { lines, top } = sheets.read(contents) catch flaw {
+    return Log.unreadable(name, flaw.message)
   }
 
-  // Rows that have run into the header would pass for columns that are ignored.
-  if sheets.has_time_of_day(lines[first]) {
-    message = "the header has a time in it, so entries may have run into its line"
-    return Log { name, problems: [Problem { line: first + 1, message }] }
+  columns = read_header(lines[top]) catch flaw {
+    return Log { name, problems: [Problem { line: top + 1, message: flaw.message }] }
   }
 
   var log = Log { name }
-  for at in first + 1..lines.size {
+  for at in top + 1..lines.size {
     invariant log.name == name
-    invariant log.accounts_for(columns.header, written, first + 1, at)
-    invariant log.is_drawn_from(columns.header, written, first + 1, at)
+    invariant log.accounts_for(columns.header, written, top + 1, at)
+    invariant log.is_drawn_from(columns.header, written, top + 1, at)
 
     log.add_row(at + 1, lines[at], columns)
   }
 
-  proof zero_blocks_are_rejected(log, columns.header, contents, first)
+  proof zero_blocks_are_rejected(log, columns.header, contents, top)
   log
+}
+
+fn read_header(line: [u8]) -> Columns {
+  claim succeeds == (split_cells(line) returns cells and is_header(line, cells))
+  claim if succeeds { split_cells(line) returns cells and result.header == cells }
+
+  header = split_cells(line)
+  columns = Columns {
+    header,
+    show: find_column(header, "show"),
+    artist: find_column(header, "artist"),
+    album: find_column(header, "album"),
+    title: find_column(header, "title"),
+    start: find_column(header, "start"),
+  }
+
+  // Rows that have run into the header would pass for columns that are ignored.
+  if sheets.has_time_of_day(line) {
+    fail Flaw { message: "the header has a time in it, so entries may have run into its line" }
+  }
+
+  columns
 }
 
 fn Log.add_row(edit self, line: Int, bytes: [u8], columns: Columns) {
@@ -230,20 +244,6 @@ fn Log.add_row(edit self, line: Int, bytes: [u8], columns: Columns) {
   }
 
   @entries.push(Frozen.of(entry))
-}
-
-fn find_columns(header: [Text]) -> Columns {
-  claim succeeds == is_header(header)
-  claim if succeeds { result.header == header }
-
-  Columns {
-    header,
-    show: find_column(header, "show"),
-    artist: find_column(header, "artist"),
-    album: find_column(header, "album"),
-    title: find_column(header, "title"),
-    start: find_column(header, "start"),
-  }
 }
 
 fn read_entry(log_name: Str, line: Int, cells: [Text], columns: Columns) -> Entry {

@@ -1,7 +1,7 @@
 // Reads the names list: CSV like a log's, whose rows say what a name counts as.
 import ./aliases { Aliases, Row }
 import ./names { Name }
-import ./sheets { Flaw, cell_under, column_of, find_column, split_cells }
+import ./sheets { Flaw, Sheet, cell_under, column_of, find_column, split_cells }
 
 // `shared` has the keys of the titles that are a separate album for each lead.
 pub data NameList { artists: Aliases, albums: Aliases, shared: Set<Text> }
@@ -123,7 +123,7 @@ fn read_rows(contents: [u8]) -> List<Listed> {
 
   // No row is skipped, changed or made up.
   claim if succeeds {
-    written.find_where(line => not sheets.is_blank(line)) is some(top)
+    sheets.top_of(contents) is some(top)
       and split_cells(written[top]) returns header
       and is_header(written[top], header)
       and are_rows_of(result, header, written, top + 1, written.size)
@@ -133,17 +133,17 @@ fn read_rows(contents: [u8]) -> List<Listed> {
     every each in result { each.kind is :shared or each.row.counts_as.key.size > 0 }
   }
 
-  lines = (contents.strip_prefix("\u{feff}") else contents).split('\n').list()
-  prove lines == written
-  first = lines.find_where(line => not sheets.is_skipped(line))
-    else fail Refusal { line: none, message: "it's empty, without even a header" }
-  columns = read_header(lines[first]) catch flaw {
-    fail Refusal { line: first + 1, message: flaw.message }
+  Sheet { lines, top } = sheets.read(contents) catch flaw {
+    fail Refusal { line: none, message: flaw.message }
+  }
+
+  columns = read_header(lines[top]) catch flaw {
+    fail Refusal { line: top + 1, message: flaw.message }
   }
 
   var listed = List<Listed>()
-  for at in first + 1..lines.size {
-    invariant are_rows_of(listed, columns.header, written, first + 1, at)
+  for at in top + 1..lines.size {
+    invariant are_rows_of(listed, columns.header, written, top + 1, at)
 
     if sheets.is_skipped(lines[at]) { continue }
     row = read_row(at + 1, split_cells(lines[at]), columns) catch flaw {

@@ -6,11 +6,18 @@ import unicode
 
 pub data Flaw { message: Text }
 
+// A file's lines, and the position among them of its header, which is the first that isn't blank.
+pub data Sheet { lines: List<[u8]>, top: Size }
+
 // A crash leaves whole sectors of zeros. A shorter run may be a tag's padding.
 const zero_block: [u8; 512] = [0; 512]
 
 pub spec fn lines_of(contents: [u8]) -> List<List<u8>> {
   (if contents.starts_with("\u{feff}") { contents[3..] } else { contents }).parts('\n')
+}
+
+pub spec fn top_of(contents: [u8]) -> Int? {
+  lines_of(contents).find_where(line => not is_blank(line))
 }
 
 pub spec fn has_writing(line: [u8]) -> Bool {
@@ -43,6 +50,20 @@ pub spec fn column_of(header: [Text], name: Str) -> Int? {
 
 pub spec fn cell_under(header: [Text], cells: [Text], name: Str) -> Text? {
   if column_of(header, name) is some(at) { cells.get(at) } else { none }
+}
+
+// Drops any byte-order mark, and fails if every line is blank.
+pub fn read(contents: [u8]) -> Sheet {
+  claim succeeds == (top_of(contents) is not none)
+  claim if succeeds {
+    result.lines == lines_of(contents) and top_of(contents) == result.top
+  }
+
+  lines = (contents.strip_prefix("\u{feff}") else contents).split('\n').list()
+  prove lines == lines_of(contents)
+  top = lines.find_where(line => not is_skipped(line))
+    else fail Flaw { message: "it's empty, without even a header" }
+  Sheet { lines, top }
 }
 
 // Looks for hours, minutes and seconds, which every start has, and "Time (UTC-05:00)" doesn't.
