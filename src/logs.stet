@@ -42,100 +42,6 @@ pub fn Log.unreadable(name: Str, message: Str) -> Log {
   Log { name, problems: [Problem { line: none, message }] }
 }
 
-spec fn is_header(line: [u8], cells: [Text]) -> Bool {
-  sheets.has_one_column(cells, "show")
-    and sheets.has_one_column(cells, "artist")
-    and sheets.has_one_column(cells, "album")
-    and sheets.has_one_column(cells, "title")
-    and sheets.has_one_column(cells, "start")
-    and not sheets.has_time_of_day(line)
-}
-
-// The start begins with a year from 1990 to 2099.
-spec fn has_real_year(start: [u8]) -> Bool { start.starts_with("199") or start.starts_with("20") }
-
-// The microseconds since 1970 that a start means by RFC 3339, or none if it can't be pinned down.
-spec fn instant_of(start: [u8]) -> Int? {
-  // No play is placed at a stand-in date. Whatever its offset, it's within a day of the years 1990
-  // to 2099 in UTC.
-  claim if result is some(micros) {
-    631_152_000 - 86_400 <= micros / 1_000_000 <= 4_102_444_800 + 86_400
-  }
-
-  if start.ends_with("-00:00") or start.ends_with("-0000") or start.ends_with("-00") { return none }
-  if not time.is_valid_timestamp(start) or not has_real_year(start) { return none }
-  (seconds, nanos, _) = time.parsed_timestamp(start) else return none
-  seconds * 1_000_000 + nanos / 1000
-}
-
-// The row has a cell for each column, and a start that can be pinned down.
-spec fn is_placed(header: [Text], cells: [Text]) -> Bool {
-  cells.size == header.size
-    and cell_under(header, cells, "start") is some(start)
-    and instant_of(start) is not none
-}
-
-spec fn is_flawless(header: [Text], cells: [Text]) -> Bool {
-  is_placed(header, cells)
-    and cell_under(header, cells, "artist") is some(artist)
-    and names.key(artist).size > 0
-}
-
-spec fn Entry.records(self, header: [Text], cells: [Text]) -> Bool {
-  cell_under(header, cells, "show") == @show
-    and @artist.is_from(cell_under(header, cells, "artist"))
-    and @album.is_from(cell_under(header, cells, "album"))
-    and @title.is_from(cell_under(header, cells, "title"))
-    and cell_under(header, cells, "start") == @written_start
-    and instant_of(@written_start) == @start.micros()
-}
-
-spec fn Log.has_entry_on(self, line: Int) -> Bool {
-  any entry in @entries { entry.line == line }
-}
-
-spec fn Log.has_problem_on(self, line: Int) -> Bool {
-  any problem in @problems { problem.line == line }
-}
-
-spec fn needs_entry(header: [Text], row: [u8]) -> Bool {
-  split_cells(row) returns cells and is_placed(header, cells)
-}
-
-spec fn needs_problem(header: [Text], row: [u8]) -> Bool {
-  not sheets.is_blank(row) and not (split_cells(row) returns cells and is_flawless(header, cells))
-}
-
-// Each row at the positions `from..to` has an entry and a problem exactly if it needs them.
-spec fn Log.accounts_for(self, header: [Text], lines: [List<u8>], from: Int, to: Int) -> Bool {
-  0 <= from <= to <= lines.size and every at in from..to {
-    @has_entry_on(at + 1) == needs_entry(header, lines[at])
-      and @has_problem_on(at + 1) == needs_problem(header, lines[at])
-  }
-}
-
-// Each entry and problem is on one of those rows, and each entry says what its row does.
-spec fn Log.is_drawn_from(self, header: [Text], lines: [List<u8>], from: Int, to: Int) -> Bool {
-  0 <= from <= to <= lines.size
-    and (every problem in @problems { problem.line is some(line) and from < line <= to })
-    and @entries.all_distinct(entry => entry.line)
-    and every entry in @entries {
-      entry.log_name == @name
-        and from < entry.line <= to
-        and split_cells(lines[entry.line - 1]) returns cells
-        and entry.records(header, cells)
-    }
-}
-
-// A log with a block of zero bytes anywhere is never clean, and no entry comes from such a line.
-spec fn Log.rejects_zero_blocks(self, contents: [u8]) -> Bool {
-  opaque
-  (if sheets.has_zero_block(contents) { not @problems.is_empty() })
-    and every at, line in sheets.lines_of(contents) {
-      if sheets.has_zero_block(line) { not @has_entry_on(at + 1) }
-    }
-}
-
 // A line that can't be read becomes a problem, and the lines after it are still read.
 // - The claims take a line's cells and a name's key as given. Working those out is only tested.
 pub fn parse(name: Str, contents: [u8]) -> Log {
@@ -293,4 +199,100 @@ fn parse_start(text: Str) -> Moment {
   }
 
   start
+}
+
+// The rest of this file defines the terms that the claims above use.
+
+spec fn is_header(line: [u8], cells: [Text]) -> Bool {
+  sheets.has_one_column(cells, "show")
+    and sheets.has_one_column(cells, "artist")
+    and sheets.has_one_column(cells, "album")
+    and sheets.has_one_column(cells, "title")
+    and sheets.has_one_column(cells, "start")
+    and not sheets.has_time_of_day(line)
+}
+
+// The start begins with a year from 1990 to 2099.
+spec fn has_real_year(start: [u8]) -> Bool { start.starts_with("199") or start.starts_with("20") }
+
+// The microseconds since 1970 that a start means by RFC 3339, or none if it can't be pinned down.
+spec fn instant_of(start: [u8]) -> Int? {
+  // No play is placed at a stand-in date. Whatever its offset, it's within a day of the years 1990
+  // to 2099 in UTC.
+  claim if result is some(micros) {
+    631_152_000 - 86_400 <= micros / 1_000_000 <= 4_102_444_800 + 86_400
+  }
+
+  if start.ends_with("-00:00") or start.ends_with("-0000") or start.ends_with("-00") { return none }
+  if not time.is_valid_timestamp(start) or not has_real_year(start) { return none }
+  (seconds, nanos, _) = time.parsed_timestamp(start) else return none
+  seconds * 1_000_000 + nanos / 1000
+}
+
+// The row has a cell for each column, and a start that can be pinned down.
+spec fn is_placed(header: [Text], cells: [Text]) -> Bool {
+  cells.size == header.size
+    and cell_under(header, cells, "start") is some(start)
+    and instant_of(start) is not none
+}
+
+spec fn is_flawless(header: [Text], cells: [Text]) -> Bool {
+  is_placed(header, cells)
+    and cell_under(header, cells, "artist") is some(artist)
+    and names.key(artist).size > 0
+}
+
+spec fn Entry.records(self, header: [Text], cells: [Text]) -> Bool {
+  cell_under(header, cells, "show") == @show
+    and @artist.is_from(cell_under(header, cells, "artist"))
+    and @album.is_from(cell_under(header, cells, "album"))
+    and @title.is_from(cell_under(header, cells, "title"))
+    and cell_under(header, cells, "start") == @written_start
+    and instant_of(@written_start) == @start.micros()
+}
+
+spec fn Log.has_entry_on(self, line: Int) -> Bool {
+  any entry in @entries { entry.line == line }
+}
+
+spec fn Log.has_problem_on(self, line: Int) -> Bool {
+  any problem in @problems { problem.line == line }
+}
+
+spec fn needs_entry(header: [Text], row: [u8]) -> Bool {
+  split_cells(row) returns cells and is_placed(header, cells)
+}
+
+spec fn needs_problem(header: [Text], row: [u8]) -> Bool {
+  not sheets.is_blank(row) and not (split_cells(row) returns cells and is_flawless(header, cells))
+}
+
+// Each row at the positions `from..to` has an entry and a problem exactly if it needs them.
+spec fn Log.accounts_for(self, header: [Text], lines: [List<u8>], from: Int, to: Int) -> Bool {
+  0 <= from <= to <= lines.size and every at in from..to {
+    @has_entry_on(at + 1) == needs_entry(header, lines[at])
+      and @has_problem_on(at + 1) == needs_problem(header, lines[at])
+  }
+}
+
+// Each entry and problem is on one of those rows, and each entry says what its row does.
+spec fn Log.is_drawn_from(self, header: [Text], lines: [List<u8>], from: Int, to: Int) -> Bool {
+  0 <= from <= to <= lines.size
+    and (every problem in @problems { problem.line is some(line) and from < line <= to })
+    and @entries.all_distinct(entry => entry.line)
+    and every entry in @entries {
+      entry.log_name == @name
+        and from < entry.line <= to
+        and split_cells(lines[entry.line - 1]) returns cells
+        and entry.records(header, cells)
+    }
+}
+
+// A log with a block of zero bytes anywhere is never clean, and no entry comes from such a line.
+spec fn Log.rejects_zero_blocks(self, contents: [u8]) -> Bool {
+  opaque
+  (if sheets.has_zero_block(contents) { not @problems.is_empty() })
+    and every at, line in sheets.lines_of(contents) {
+      if sheets.has_zero_block(line) { not @has_entry_on(at + 1) }
+    }
 }

@@ -18,55 +18,6 @@ type Columns { header: List<Text>, kind: Size, name: Size, counts_as: Size }
   claim column_of(@header, "kind") == @kind and column_of(@header, "name") == @name
   claim column_of(@header, "counts as") == @counts_as
 
-spec fn is_header(line: [u8], cells: [Text]) -> Bool {
-  sheets.has_one_column(cells, "kind")
-    and sheets.has_one_column(cells, "name")
-    and sheets.has_one_column(cells, "counts as")
-    and not sheets.has_time_of_day(line)
-    and not may_hold_a_row(cells)
-}
-
-spec fn is_good_row(header: [Text], cells: [Text]) -> Bool {
-  cells.size == header.size
-    and cell_under(header, cells, "kind") is some(kind)
-    and cell_under(header, cells, "name") is some(name)
-    and cell_under(header, cells, "counts as") is some(counts_as)
-    and names.key(name).size > 0
-    and if names.key(counts_as).size > 0 {
-      kind.lower_ascii() == "artist" or kind.lower_ascii() == "album"
-    } else {
-      kind.lower_ascii() == "shared"
-    }
-}
-
-spec fn Listed.records(self, header: [Text], cells: [Text]) -> Bool {
-  cell_under(header, cells, "kind") is some(kind)
-    and kind.lower_ascii() == @kind.name
-    and @row.name.is_from(cell_under(header, cells, "name"))
-    and @row.counts_as.is_from(cell_under(header, cells, "counts as"))
-}
-
-// Each line at the positions `from..to` is blank or good. Each good one is listed, and nothing
-// else.
-spec fn are_rows_of(
-  listed: [Listed],
-  header: [Text],
-  lines: [List<u8>],
-  from: Int,
-  to: Int,
-) -> Bool {
-  0 <= from <= to <= lines.size
-    and (every at in from..to {
-      sheets.is_blank(lines[at]) or any each in listed { each.row.line == at + 1 }
-    })
-    and every each in listed {
-      from < each.row.line <= to
-        and split_cells(lines[each.row.line - 1]) returns cells
-        and is_good_row(header, cells)
-        and each.records(header, cells)
-    }
-}
-
 pub fn NameList.empty() -> NameList {
   NameList { artists: Aliases.empty(), albums: Aliases.empty(), shared: Set() }
 }
@@ -206,4 +157,55 @@ fn read_row(line: Int, cells: [Text], columns: Columns) -> Listed {
   }
 
   Listed { kind, row: Row { line, name, counts_as: Frozen.of(counts_as) } }
+}
+
+// The rest of this file defines the terms that the claims above use.
+
+spec fn is_header(line: [u8], cells: [Text]) -> Bool {
+  sheets.has_one_column(cells, "kind")
+    and sheets.has_one_column(cells, "name")
+    and sheets.has_one_column(cells, "counts as")
+    and not sheets.has_time_of_day(line)
+    and not may_hold_a_row(cells)
+}
+
+spec fn is_good_row(header: [Text], cells: [Text]) -> Bool {
+  cells.size == header.size
+    and cell_under(header, cells, "kind") is some(kind)
+    and cell_under(header, cells, "name") is some(name)
+    and cell_under(header, cells, "counts as") is some(counts_as)
+    and names.key(name).size > 0
+    and if names.key(counts_as).size > 0 {
+      kind.lower_ascii() == "artist" or kind.lower_ascii() == "album"
+    } else {
+      kind.lower_ascii() == "shared"
+    }
+}
+
+spec fn Listed.records(self, header: [Text], cells: [Text]) -> Bool {
+  cell_under(header, cells, "kind") is some(kind)
+    and kind.lower_ascii() == @kind.name
+    and @row.name.is_from(cell_under(header, cells, "name"))
+    and @row.counts_as.is_from(cell_under(header, cells, "counts as"))
+}
+
+// Each line at the positions `from..to` is blank or good. Each good one is listed, and nothing
+// else.
+spec fn are_rows_of(
+  listed: [Listed],
+  header: [Text],
+  lines: [List<u8>],
+  from: Int,
+  to: Int,
+) -> Bool {
+  0 <= from <= to <= lines.size
+    and (every at in from..to {
+      sheets.is_blank(lines[at]) or any each in listed { each.row.line == at + 1 }
+    })
+    and every each in listed {
+      from < each.row.line <= to
+        and split_cells(lines[each.row.line - 1]) returns cells
+        and is_good_row(header, cells)
+        and each.records(header, cells)
+    }
 }
