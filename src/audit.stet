@@ -182,7 +182,7 @@ fn check_rule(logged: [Mention], rule: Rule, limit: Limit, day: Date?) -> List<F
 
 spec fn has_entry_on(all_logs: [Log], day: Date) -> Bool {
   any log in all_logs {
-    any entry in log.entries { entry.written_start.starts_with(time.date_text(day)) }
+    any entry in log.entries { entry.is_dated(day) }
   }
 }
 

@@ -17,9 +17,8 @@ pub data Entry {
   written_start: Text,
 }
 
-// An entry's day is the date written in its start, whatever its offset.
 pub fn Entry.is_on(self, day: Date) -> Bool {
-  claim result == @written_start.starts_with(time.date_text(day))
+  claim result == @is_dated(day)
 
   @written_start.starts_with("{day}")
 }
@@ -202,6 +201,11 @@ fn parse_start(text: Str) -> Moment {
 }
 
 // The rest of this file defines the terms that the claims above use.
+
+// An entry's day is the date written in its start, whatever its offset.
+pub spec fn Entry.is_dated(self, day: Date) -> Bool {
+  @written_start.starts_with(time.date_text(day))
+}
 
 spec fn is_header(line: [u8], cells: [Text]) -> Bool {
   sheets.has_one_column(cells, "show")

@@ -139,7 +139,10 @@ pub fn of_entries(entries: [Frozen<Entry>], rule: Rule, list: NameList) -> List<
   found
 }
 
-// The entry is the full one with its artist, its title or both left blank.
+// The entry is the full one logged again, with its artist, its title or both left blank. This is
+// what a user sees: whole credits and albums match, before any split or names list. It's kept apart
+// from the rule for counting, `plays.is_copy_of`, so that `audit.copy_changes_no_play` can prove
+// that the rule catches every such copy.
 pub spec fn is_half_filled(entry: Entry, full: Entry) -> Bool {
   full.artist.key.size > 0
     and full.title.key.size > 0

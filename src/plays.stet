@@ -17,10 +17,14 @@ pub fn Play.shown(self) -> read Mention {
   @mentions[@mentions.find_where(mention => is_full(mention)) else 0]
 }
 
-// A play is on the day of its first full entry, or else of its first.
+// Of a play's entries, the one that's shown is the first that's full, or else the first.
+pub spec fn shown_among(repeats: [Mention]) -> Mention? {
+  repeats.get(repeats.find_where(mention => is_full(mention)) else 0)
+}
+
+// A play is on the day of the entry that's shown.
 pub spec fn are_on(repeats: [Mention], day: Date) -> Bool {
-  repeats.get(repeats.find_where(mention => is_full(mention)) else 0) is some(shown)
-    and shown.entry.written_start.starts_with(time.date_text(day))
+  shown_among(repeats) is some(shown) and shown.entry.is_dated(day)
 }
 
 pub fn Play.is_on(self, day: Date) -> Bool {
@@ -46,7 +50,9 @@ pub fn is_full(mention: Mention) -> Bool {
   not mention.artist.key.is_empty() and not mention.entry.title.key.is_empty()
 }
 
-// The entry is the full one with its artist, its title or both left blank.
+// Among the entries of one artist or album, this is a half-filled repeat of the full one. It's the
+// rule by which plays are counted, so it compares the artists that the credits were found to have,
+// and ignores the albums. `mentions.is_half_filled` is about the rows as they were logged.
 pub spec fn is_copy_of(mention: Mention, full: Mention) -> Bool {
   is_full(full)
     and not is_full(mention)

@@ -226,8 +226,7 @@ fn describe_span(span: Duration) -> Text {
 }
 
 spec fn shows(row: [Text], number: Int, play: Play) -> Bool {
-  play.mentions.get(play.mentions.find_where(each => plays.is_full(each)) else 0)?.entry
-      is some(entry)
+  plays.shown_among(play.mentions)?.entry is some(entry)
     and row is [label, start, artist, title, album, show, places]
     and label == signed_decimal(number)
     and start == entry.written_start

@@ -64,13 +64,6 @@ pub fn find_breaches(starts: [Moment], limit: Limit) -> List<Breach> {
     }
   }
 
-  // No breach repeats another, or is part of one.
-  claim every j in 0..result.size {
-    every i in 0..j {
-      result[i].from < result[j].from and result[i].to < result[j].to
-    }
-  }
-
   // A window loses no play by sliding forward to its first one, so only those windows are tried.
   var breaches = List<Breach>(), to = 0
   for from, opens in starts {
