@@ -29,8 +29,8 @@ pub type Verdict = clean | breached | incomplete
 pub data Audit {
   findings: List<Finding>,
   verdict: Verdict,
-  day: Date?,        // the only day that's covered
-  empty_day: Date?,  // that same day, if no entry is on it
+  day: Date?,          // the only day that's covered
+  is_day_empty: Bool,  // there is such a day, and no entry is on it
 }
 
 // The harm that the program is for: these entries are different plays of one artist or album in the
@@ -212,13 +212,12 @@ pub fn check(all_logs: [Log], list: NameList, limits: Limits, day: Date? = none)
   // An entry that couldn't be placed might complete a breach in any log, so none is called clean.
   claim (result.verdict is :clean)
     == (result.findings.is_empty()
-      and result.empty_day is none
+      and not result.is_day_empty
       and every log in all_logs { log.problems.is_empty() })
   claim (result.verdict is :breached) == not result.findings.is_empty()
 
   claim result.day == day
-  claim result.empty_day
-    == if day is some(date) and not has_entry_on(all_logs, date) { day } else { none }
+  claim result.is_day_empty == (day is some(date) and not has_entry_on(all_logs, date))
 
   // A day that no entry has is never called clean.
   claim if day is some(date) and result.verdict is :clean { has_entry_on(all_logs, date) }
@@ -226,21 +225,16 @@ pub fn check(all_logs: [Log], list: NameList, limits: Limits, day: Date? = none)
   entries = all_logs.flat_map(log => log.entries)
   findings = check_rule(mentions.of_entries(entries, :artist, list), :artist, limits.artist, day)
     + check_rule(mentions.of_entries(entries, :album, list), :album, limits.album, day)
-  empty_day = if day is some(date) and not entries.any(entry => entry.is_on(date)) {
-    day
-  } else {
-    none
-  }
-
+  is_day_empty = day is some(date) and not entries.any(entry => entry.is_on(date))
   verdict: Verdict = if not findings.is_empty() {
     :breached
-  } else if empty_day is not none or all_logs.any(log => not log.problems.is_empty()) {
+  } else if is_day_empty or all_logs.any(log => not log.problems.is_empty()) {
     :incomplete
   } else {
     :clean
   }
 
-  Audit { findings, verdict, day, empty_day }
+  Audit { findings, verdict, day, is_day_empty }
 }
 
 // Logging a full entry again, anywhere, with its artist or title blank, leaves every artist and

@@ -152,11 +152,11 @@ test "a repeated play is on the day of its first full entry" {
 test "a day that no entry has is never clean" {
   rows: List<Str> = each([], ["N,Queen,Jazz,a,2027-01-04T23:00:00-05:00"])
   outcome = check([log_of(rows)], NameList.empty(), limits, january(5))
-  expect outcome.verdict == :incomplete and outcome.empty_day == january(5)
+  expect outcome.verdict == :incomplete and outcome.day == january(5) and outcome.is_day_empty
 }
 
 test "another day's problem still keeps a day from being clean" {
   log = log_of(["N,Queen,Jazz,a,2027-01-05T12:00:00Z", "N,Queen,Jazz,b,2027-01-01T12:00:00"])
   outcome = check([log], NameList.empty(), limits, january(5))
-  expect outcome.verdict == :incomplete and outcome.empty_day == none
+  expect outcome.verdict == :incomplete and not outcome.is_day_empty
 }

@@ -83,7 +83,9 @@ pub fn render(all_logs: [Log], outcome: Audit) -> Text {
     every problem in log.problems { printed.has(describe_problem(log, problem)) }
   }
 
-  claim if outcome.empty_day is some(day) { printed.has(describe_empty_day(day)) }
+  claim if outcome.is_day_empty and outcome.day is some(day) {
+    printed.has(describe_empty_day(day))
+  }
 
   // The last line gives the result, and has the word "clean" exactly if the verdict is clean.
   // Whatever the logs hold, no other line begins as it does.
@@ -108,7 +110,7 @@ fn describe_run(all_logs: [Log], outcome: Audit) -> List<Text> {
     every problem in log.problems { result.has(describe_problem(log, problem)) }
   }
 
-  claim if outcome.empty_day is some(day) { result.has(describe_empty_day(day)) }
+  claim if outcome.is_day_empty and outcome.day is some(day) { result.has(describe_empty_day(day)) }
   claim result.last() is some(last) and states(last, outcome.verdict) and not last.has('\n')
   claim result.last() is some(last) and names_day(last, outcome.day)
   claim every at in 0..result.size - 1 { is_detail(result[at]) }
@@ -123,7 +125,7 @@ fn describe_run(all_logs: [Log], outcome: Audit) -> List<Text> {
 
   var problems =
     all_logs.flat_map(log => log.problems.map(problem => describe_problem(log, problem)))
-  if outcome.empty_day is some(day) { problems.push(describe_empty_day(day)) }
+  if outcome.is_day_empty and outcome.day is some(day) { problems.push(describe_empty_day(day)) }
   if not problems.is_empty() { lines += ["Couldn't be checked:"] + problems + [""] }
   lines += ["Logs:"] + all_logs.map(log => describe_log(log)) + [""]
   lines.push(describe_result(outcome, problems.size))
