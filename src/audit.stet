@@ -147,36 +147,13 @@ fn check_rule(logged: [Mention], rule: Rule, limit: Limit, day: Date?) -> List<F
   // Most have no breach, and dropping their plays at once saves time and memory.
   var findings = List<Finding>()
   for subject, group in groups {
-    invariant every finding in findings {
-      finding.is_justified(logged, rule, limit, day) and not _rest.has(finding.subject)
-    }
-
-    invariant findings.all_distinct(finding => finding.subject)
-    invariant every done, its_group in groups {
-      _rest.has(done) or every excess: Excess {
-        if excess.occurs_in(its_group, limit) and excess.touches(day, its_group) {
-          any finding in findings { finding.reports(excess) }
-        }
-      }
-    }
+    invariant are_findings_so_far(findings, groups, _rest, logged, rule, limit, day)
 
     finding = check_subject(subject, group, rule, limit, day)
     if not finding.breaches.is_empty() { findings.push(finding) }
   }
 
-  prove every excess: Excess {
-    if excess.is_due(logged, limit, day) {
-      any finding in findings { finding.reports(excess) }
-    }
-  } by {
-    prove logged.has(excess.mentions[0])
-    prove groups.has(excess.subject)
-    if groups.get(excess.subject) is some(group) {
-      prove group == logged.filter(mention => mention.subject() == excess.subject)
-      prove excess.occurs_in(group, limit)
-    }
-  }
-
+  proof groups_suffice(findings, groups, logged, limit, day)
   findings
 }
 

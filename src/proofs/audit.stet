@@ -39,6 +39,62 @@ proof fn excess_is_reported(finding: Finding, group: [Mention], excess: Excess, 
   prove window_touches(finding.plays, excess.opens, day)
 }
 
+// Each excess among these entries of one subject is reported.
+spec fn is_reported_on(group: [Mention], findings: [Finding], limit: Int, day: Date?) -> Bool {
+  every excess: Excess {
+    if excess.occurs_in(group, limit) and excess.touches(day, group) {
+      any finding in findings { finding.reports(excess) }
+    }
+  }
+}
+
+// The findings are right for each subject but those that are `left`, which have none yet.
+spec fn are_findings_so_far(
+  findings: [Finding],
+  groups: Map<Subject, List<Mention>>,
+  left: SpecMap<Subject, List<Mention>>,
+  logged: [Mention],
+  rule: Rule,
+  limit: Int,
+  day: Date?,
+) -> Bool {
+  findings.all_distinct(finding => finding.subject)
+    and (every finding in findings {
+      finding.is_justified(logged, rule, limit, day) and not left.has(finding.subject)
+    })
+    and every subject, group in groups {
+      left.has(subject) or is_reported_on(group, findings, limit, day)
+    }
+}
+
+// An excess is of one subject, so it's enough to check each subject's entries by themselves.
+proof fn groups_suffice(
+  findings: [Finding],
+  groups: Map<Subject, List<Mention>>,
+  logged: [Mention],
+  limit: Limit,
+  day: Date?,
+) {
+  require every mention in logged { groups.has(mention.subject()) }
+  require every subject, group in groups {
+    group == logged.filter(mention => mention.subject() == subject)
+      and is_reported_on(group, findings, limit, day)
+  }
+
+  claim every excess: Excess {
+    if excess.is_due(logged, limit, day) {
+      any finding in findings { finding.reports(excess) }
+    }
+  } by {
+    prove logged.has(excess.mentions[0])
+    prove groups.has(excess.subject)
+    if groups.get(excess.subject) is some(group) {
+      prove group == logged.filter(mention => mention.subject() == excess.subject)
+      prove excess.occurs_in(group, limit)
+    }
+  }
+}
+
 spec fn adds_only_copies(all_before: [Mention], all_after: [Mention]) -> Bool {
   (every mention in all_before { all_after.has(mention) }) and every mention in all_after {
     all_before.has(mention) or any other in all_before {
