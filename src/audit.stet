@@ -10,10 +10,6 @@ import ./windows { Breach, Limit }
 
 pub data Limits { artist: Limit, album: Limit }
 
-spec fn Limits.under(self, rule: Rule) -> Int {
-  if rule is :artist { @artist } else { @album }
-}
-
 // All the plays of one artist or album that went over its limit. The breaches point into `plays`.
 pub data Finding {
   rule: Rule,
@@ -31,6 +27,158 @@ pub data Audit {
   verdict: Verdict,
   day: Date?,          // the only day that's covered
   is_day_empty: Bool,  // there is such a day, and no entry is on it
+}
+
+// With a day, a breach is kept, whole, if any of its plays is on that day.
+pub fn check(all_logs: [Log], list: NameList, limits: Limits, day: Date? = none) -> Audit {
+  spec logged = all_logs.flat_map(log => log.entries)
+
+  // No breach is missed.
+  claim every rule: Rule, excess: Excess {
+    if excess.is_due(mentions.of_entries(logged, rule, list), limits.under(rule), day) {
+      any finding in result.findings { finding.rule == rule and finding.reports(excess) }
+    }
+  }
+
+  // Every breach is real, and is reported once.
+  claim every finding in result.findings {
+    finding.is_justified(
+      mentions.of_entries(logged, finding.rule, list),
+      finding.rule,
+      limits.under(finding.rule),
+      day,
+    )
+  }
+
+  claim result.findings.all_distinct(finding => (finding.rule, finding.subject))
+
+  // An entry that couldn't be placed might complete a breach in any log, so none is called clean.
+  claim (result.verdict is :clean)
+    == (result.findings.is_empty()
+      and not result.is_day_empty
+      and every log in all_logs { log.problems.is_empty() })
+  claim (result.verdict is :breached) == not result.findings.is_empty()
+
+  claim result.day == day
+  claim result.is_day_empty == (day is some(date) and not has_entry_on(all_logs, date))
+
+  // A day that no entry has is never called clean.
+  claim if day is some(date) and result.verdict is :clean { has_entry_on(all_logs, date) }
+
+  entries = all_logs.flat_map(log => log.entries)
+  findings = check_rule(mentions.of_entries(entries, :artist, list), :artist, limits.artist, day)
+    + check_rule(mentions.of_entries(entries, :album, list), :album, limits.album, day)
+  is_day_empty = day is some(date) and not entries.any(entry => entry.is_on(date))
+  verdict: Verdict = if not findings.is_empty() {
+    :breached
+  } else if is_day_empty or all_logs.any(log => not log.problems.is_empty()) {
+    :incomplete
+  } else {
+    :clean
+  }
+
+  Audit { findings, verdict, day, is_day_empty }
+}
+
+// Returns a finding for each artist, or each album, that has a breach.
+fn check_rule(logged: [Mention], rule: Rule, limit: Limit, day: Date?) -> List<Finding> {
+  claim every finding in result { finding.is_justified(logged, rule, limit, day) }
+  claim result.all_distinct(finding => finding.subject)
+  claim every excess: Excess {
+    if excess.is_due(logged, limit, day) {
+      any finding in result { finding.reports(excess) }
+    }
+  }
+
+  groups = logged.group_by(mention => mention.subject())
+
+  // Most have no breach, and dropping their plays at once saves time and memory.
+  var findings = List<Finding>()
+  for subject, group in groups {
+    invariant are_findings_so_far(findings, groups, _rest, logged, rule, limit, day)
+
+    finding = check_subject(subject, group, rule, limit, day)
+    if not finding.breaches.is_empty() { findings.push(finding) }
+  }
+
+  proof groups_suffice(findings, groups, logged, limit, day)
+  findings
+}
+
+// `group` is all the entries that count toward `subject`.
+fn check_subject(
+  subject: Subject,
+  group: [Mention],
+  rule: Rule,
+  limit: Limit,
+  day: Date?,
+) -> Finding {
+  proved require every mention in group { mention.subject() == subject }
+  claim result.subject == subject and result.rule == rule and result.limit == limit
+  claim result.is_true_to(group) and result.keeps_to(day)
+  claim every excess: Excess {
+    if excess.occurs_in(group, limit) and excess.touches(day, group) { result.reports(excess) }
+  } by {
+    excess_is_reported(result, group, excess, day)
+  }
+
+  timeline = plays.timeline(group)
+  var breaches = windows.find_breaches(timeline.map(play => play.identity.start), limit)
+
+  // Other days' plays still count, or a breach that crosses midnight would be missed on both days.
+  if day is some(date) and not breaches.is_empty() {
+    breaches = windows.keep_marked(breaches, timeline.map(play => play.is_on(date)))
+  }
+
+  Finding { rule, subject, limit, plays: timeline, breaches }
+}
+
+// Logging a full entry again, anywhere, with its artist or title blank, leaves every artist and
+// album with the plays that it had. So it neither adds a breach nor hides one.
+pub proof fn copy_changes_no_play(
+  logged: [Frozen<Entry>],
+  relogged: [Frozen<Entry>],
+  full: Frozen<Entry>,
+  half: Frozen<Entry>,
+  list: NameList,
+  rule: Rule,
+  subject: Subject,
+  before: [Mention],
+  after: [Mention],
+) {
+  spec all_before = mentions.of_entries(logged, rule, list)
+  spec all_after = mentions.of_entries(relogged, rule, list)
+
+  require mentions.of_entries(logged, rule, list) returns _
+  require mentions.of_entries(relogged, rule, list) returns _
+  require before == all_before.filter(mention => mention.subject() == subject)
+  require after == all_after.filter(mention => mention.subject() == subject)
+  require logged.has(full), mentions.is_half_filled(half, full)
+  require every entry in logged { relogged.has(entry) }
+  require every entry in relogged { logged.has(entry) or entry == half }
+
+  claim every play in plays.timeline(before) {
+    any other in plays.timeline(after) { other.identity == play.identity }
+  }
+
+  claim every play in plays.timeline(after) {
+    any other in plays.timeline(before) { other.identity == play.identity }
+  }
+
+  only_copies_are_added(logged, relogged, full, half, list, rule, all_before, all_after)
+  plays.copies_change_no_play(before, after)
+}
+
+// The rest of this file defines the terms that the claims above use.
+
+spec fn Limits.under(self, rule: Rule) -> Int {
+  if rule is :artist { @artist } else { @album }
+}
+
+spec fn has_entry_on(all_logs: [Log], day: Date) -> Bool {
+  any log in all_logs {
+    any entry in log.entries { entry.is_dated(day) }
+  }
 }
 
 // The harm that the program is for: these entries are different plays of one artist or album in the
@@ -103,149 +251,4 @@ spec fn Finding.is_justified(self, logged: [Mention], rule: Rule, limit: Int, da
     and @breaches.size > 0
     and @keeps_to(day)
     and @is_true_to(logged.filter(mention => mention.subject() == @subject))
-}
-
-// `group` is all the entries that count toward `subject`.
-fn check_subject(
-  subject: Subject,
-  group: [Mention],
-  rule: Rule,
-  limit: Limit,
-  day: Date?,
-) -> Finding {
-  proved require every mention in group { mention.subject() == subject }
-  claim result.subject == subject and result.rule == rule and result.limit == limit
-  claim result.is_true_to(group) and result.keeps_to(day)
-  claim every excess: Excess {
-    if excess.occurs_in(group, limit) and excess.touches(day, group) { result.reports(excess) }
-  } by {
-    excess_is_reported(result, group, excess, day)
-  }
-
-  timeline = plays.timeline(group)
-  var breaches = windows.find_breaches(timeline.map(play => play.identity.start), limit)
-
-  // Other days' plays still count, or a breach that crosses midnight would be missed on both days.
-  if day is some(date) and not breaches.is_empty() {
-    breaches = windows.keep_marked(breaches, timeline.map(play => play.is_on(date)))
-  }
-
-  Finding { rule, subject, limit, plays: timeline, breaches }
-}
-
-fn check_rule(logged: [Mention], rule: Rule, limit: Limit, day: Date?) -> List<Finding> {
-  claim every finding in result { finding.is_justified(logged, rule, limit, day) }
-  claim result.all_distinct(finding => finding.subject)
-  claim every excess: Excess {
-    if excess.is_due(logged, limit, day) {
-      any finding in result { finding.reports(excess) }
-    }
-  }
-
-  groups = logged.group_by(mention => mention.subject())
-
-  // Most have no breach, and dropping their plays at once saves time and memory.
-  var findings = List<Finding>()
-  for subject, group in groups {
-    invariant are_findings_so_far(findings, groups, _rest, logged, rule, limit, day)
-
-    finding = check_subject(subject, group, rule, limit, day)
-    if not finding.breaches.is_empty() { findings.push(finding) }
-  }
-
-  proof groups_suffice(findings, groups, logged, limit, day)
-  findings
-}
-
-spec fn has_entry_on(all_logs: [Log], day: Date) -> Bool {
-  any log in all_logs {
-    any entry in log.entries { entry.is_dated(day) }
-  }
-}
-
-// With a day, a breach is kept, whole, if any of its plays is on that day.
-pub fn check(all_logs: [Log], list: NameList, limits: Limits, day: Date? = none) -> Audit {
-  spec logged = all_logs.flat_map(log => log.entries)
-
-  // No breach is missed.
-  claim every rule: Rule, excess: Excess {
-    if excess.is_due(mentions.of_entries(logged, rule, list), limits.under(rule), day) {
-      any finding in result.findings { finding.rule == rule and finding.reports(excess) }
-    }
-  }
-
-  // Every breach is real, and is reported once.
-  claim every finding in result.findings {
-    finding.is_justified(
-      mentions.of_entries(logged, finding.rule, list),
-      finding.rule,
-      limits.under(finding.rule),
-      day,
-    )
-  }
-
-  claim result.findings.all_distinct(finding => (finding.rule, finding.subject))
-
-  // An entry that couldn't be placed might complete a breach in any log, so none is called clean.
-  claim (result.verdict is :clean)
-    == (result.findings.is_empty()
-      and not result.is_day_empty
-      and every log in all_logs { log.problems.is_empty() })
-  claim (result.verdict is :breached) == not result.findings.is_empty()
-
-  claim result.day == day
-  claim result.is_day_empty == (day is some(date) and not has_entry_on(all_logs, date))
-
-  // A day that no entry has is never called clean.
-  claim if day is some(date) and result.verdict is :clean { has_entry_on(all_logs, date) }
-
-  entries = all_logs.flat_map(log => log.entries)
-  findings = check_rule(mentions.of_entries(entries, :artist, list), :artist, limits.artist, day)
-    + check_rule(mentions.of_entries(entries, :album, list), :album, limits.album, day)
-  is_day_empty = day is some(date) and not entries.any(entry => entry.is_on(date))
-  verdict: Verdict = if not findings.is_empty() {
-    :breached
-  } else if is_day_empty or all_logs.any(log => not log.problems.is_empty()) {
-    :incomplete
-  } else {
-    :clean
-  }
-
-  Audit { findings, verdict, day, is_day_empty }
-}
-
-// Logging a full entry again, anywhere, with its artist or title blank, leaves every artist and
-// album with the plays that it had. So it neither adds a breach nor hides one.
-pub proof fn copy_changes_no_play(
-  logged: [Frozen<Entry>],
-  relogged: [Frozen<Entry>],
-  full: Frozen<Entry>,
-  half: Frozen<Entry>,
-  list: NameList,
-  rule: Rule,
-  subject: Subject,
-  before: [Mention],
-  after: [Mention],
-) {
-  spec all_before = mentions.of_entries(logged, rule, list)
-  spec all_after = mentions.of_entries(relogged, rule, list)
-
-  require mentions.of_entries(logged, rule, list) returns _
-  require mentions.of_entries(relogged, rule, list) returns _
-  require before == all_before.filter(mention => mention.subject() == subject)
-  require after == all_after.filter(mention => mention.subject() == subject)
-  require logged.has(full), mentions.is_half_filled(half, full)
-  require every entry in logged { relogged.has(entry) }
-  require every entry in relogged { logged.has(entry) or entry == half }
-
-  claim every play in plays.timeline(before) {
-    any other in plays.timeline(after) { other.identity == play.identity }
-  }
-
-  claim every play in plays.timeline(after) {
-    any other in plays.timeline(before) { other.identity == play.identity }
-  }
-
-  only_copies_are_added(logged, relogged, full, half, list, rule, all_before, all_after)
-  plays.copies_change_no_play(before, after)
 }
