@@ -6,46 +6,50 @@ import server/scenarios { run_command, write_file }
 import ./helpers { header, names_csv_of, zeros }
 import ./main
 
-// The model knows a name by its number, and the program only sees its spelling.
-table Artist | number: Int | written: Str {
-  bjork      | 1           | "Björk"
-  loud_bjork | 1           | " BJORK"
-  crosby     | 2           | "\"Crosby, Stills & Nash\""
-  the_crosby | 2           | "\"The Crosby, Stills and Nash\""
-  band       | 3           | "バンド"
-  hand       | 4           | "ハンド"
-  duet       | 5           | "\"Björk feat. Crosby, Stills & Nash\""
-  loud_duet  | 5           | "\"THE BJORK FEAT. CROSBY, STILLS AND NASH\""
-  trio       | 6           | "\"Björk feat. Crosby, Stills & Nash [ft バンド]\""
-  guest_spot | 7           | "ハンド (featuring Bjork)"
-  with_comma | 8           | "\"Björk, feat. ハンド\""
-  with_dash  | 9           | "バンド – ft. Björk- ft. Bjork"
-  hyphenated | 10          | "Björk-"
-  trio_guest | 12          | "\"Crosby, Stills & Nash [ft バンド]\""
-  fort       | 13          | "The Ft. Björk"
-  with_ft    | 14          | "ハンド (feat. FT. Björk)"
-  with_the   | 16          | "バンド feat. The Ft. Björk"
-  touching   | 17          | "ハンド（feat. Björk feat. バンド）"
-  sunn       | 19          | "Sunn O)))"
-  with_sunn  | 20          | "Björk [feat. Sunn O)))]"
+// Spellings that match have the same number. The model knows a name by its number, and the program
+// only sees its spelling.
+table Artist    | number: Int | written: Str {
+  bjork         | 1           | "Björk"
+  loud_bjork    | 1           | " BJORK"
+  crosby        | 2           | "\"Crosby, Stills & Nash\""
+  the_crosby    | 2           | "\"The Crosby, Stills and Nash\""
+  band          | 3           | "バンド"
+  hand          | 4           | "ハンド"
+  duet          | 5           | "\"Björk feat. Crosby, Stills & Nash\""
+  loud_duet     | 5           | "\"THE BJORK FEAT. CROSBY, STILLS AND NASH\""
+  trio          | 6           | "\"Björk feat. Crosby, Stills & Nash [ft バンド]\""
+  guest_spot    | 7           | "ハンド (featuring Bjork)"
+  with_comma    | 8           | "\"Björk, feat. ハンド\""
+  with_dash     | 9           | "バンド – ft. Björk- ft. Bjork"
+  hyphenated    | 10          | "Björk-"
+  dash_host     | 11          | "バンド – ft. Björk-"
+  trio_guest    | 12          | "\"Crosby, Stills & Nash [ft バンド]\""
+  fort          | 13          | "The Ft. Björk"
+  with_ft       | 14          | "ハンド (feat. FT. Björk)"
+  ft_host       | 15          | "ハンド feat."
+  with_the      | 16          | "バンド feat. The Ft. Björk"
+  touching      | 17          | "ハンド（feat. Björk feat. バンド）"
+  touching_host | 18          | "ハンド feat. Björk"
+  sunn          | 19          | "Sunn O)))"
+  with_sunn     | 20          | "Björk [feat. Sunn O)))]"
 }
 
-// The two sides at each word where a credit could split, in order. Only a credit's last word and
-// those whose guest could have rows are here.
-table splits_of(credit: Int) -> List<(Int, Int)> {
-  5    => [(1, 2)]
-  6    => [(1, 12), (5, 3)]
-  7    => [(4, 1)]
-  8    => [(1, 4)]
-  9    => [(11, 1)]
-  11   => [(3, 10)]
-  12   => [(2, 3)]
-  14   => [(4, 13), (15, 1)]
-  16   => [(3, 13)]
-  17   => [(18, 3)]
-  18   => [(4, 1)]
-  20   => [(1, 19)]
-  else => []
+// The host and the guest at each word where a credit could split, in order. Only a credit's last
+// word and those whose guest could have rows are here.
+table splits_of(credit: Artist) -> List<(Artist, Artist)> {
+  :duet or :loud_duet => [(:bjork, :crosby)]
+  :trio               => [(:bjork, :trio_guest), (:duet, :band)]
+  :guest_spot         => [(:hand, :bjork)]
+  :with_comma         => [(:bjork, :hand)]
+  :with_dash          => [(:dash_host, :bjork)]
+  :dash_host          => [(:band, :hyphenated)]
+  :trio_guest         => [(:crosby, :band)]
+  :with_ft            => [(:hand, :fort), (:ft_host, :bjork)]
+  :with_the           => [(:band, :fort)]
+  :touching           => [(:touching_host, :band)]
+  :touching_host      => [(:hand, :bjork)]
+  :with_sunn          => [(:bjork, :sunn)]
+  else                => []
 }
 
 table Album  | number: Int? | written: Str {
@@ -139,8 +143,8 @@ fn Row.csv(self) -> List<u8> {
   }
 }
 
-fn Row.artist(self) -> Int? {
-  if @damage is none and not @is_stand_in() { @track.artist.number } else { none }
+fn Row.credit(self) -> Artist? {
+  if @damage is none and not @is_stand_in() { @track.artist } else { none }
 }
 
 fn Row.album(self) -> Int? {
@@ -206,16 +210,19 @@ fn followed(name: Int, rows: [(Int, Int)]) -> List<Int> {
   own.flat_map(((_, to)) => if to == name { [name] } else { followed(to, rows) })
 }
 
-fn Numbered.has_rows(self, artist: Int) -> Bool { @artists.any(((from, _)) => from == artist) }
+fn Numbered.has_rows(self, artist: Artist) -> Bool {
+  @artists.any(((from, _)) => from == artist.number)
+}
 
-fn Numbered.artists_in(self, credit: Int) -> List<Int> {
+// Returns the numbers of the artists that the credit counts toward, with its lead first.
+fn Numbered.artists_in(self, credit: Artist) -> List<Int> {
   splits = splits_of(credit)
   sides = splits.first_where(((_, guest)) => @has_rows(guest)) else splits.last()
   if sides is some((host, guest)) and not @has_rows(credit) {
     return @artists_in(host) + @artists_in(guest)
   }
 
-  followed(credit, @artists)
+  followed(credit.number, @artists)
 }
 
 // A row among those of one artist or album. `artist` is the one that its repeats have to match.
@@ -238,7 +245,7 @@ fn Counted.repeats(self, other: Counted) -> Bool {
 fn groups_of(rows: [Row], places: [Text], list: Numbered, rule: Str) -> List<List<Counted>> {
   var groups = Map<(Int, Int), List<Counted>>()
   for at, row in rows {
-    artists: List<Int> = if row.artist() is some(credit) { list.artists_in(credit) } else { [] }
+    artists: List<Int> = if row.credit() is some(credit) { list.artists_in(credit) } else { [] }
     lead = artists.get(0)
     if rule == "Artist" {
       for artist in Set.of(artists) {
