@@ -4,7 +4,7 @@ import ./command/machine { run }
 import ./helpers { csv_of, names_csv_of }
 
 // Together, mon.csv and tue.csv have two plays from one album.
-const files: List<(Str, Text)> = [
+const files: List<(Str, [u8])> = [
   ("mon.csv", csv_of(["Late,Queen,Jazz,Mustapha,2027-01-04T23:00:00-05:00"])),
   ("tue.csv", csv_of(["Night,Queen,Jazz,Jealousy,2027-01-05T01:00:00-05:00"])),
   ("vague.csv", csv_of(["Night,Queen,Jazz,Jealousy,2027-01-05T01:00:00"])),

@@ -2,9 +2,9 @@
 // logs and names lists.
 import random
 import time
-import server/scenarios { run_command, write_file }
+import server/scenarios { CommandResult }
+import ./command/machine
 import ./helpers { header, names_csv_of, zeros }
-import ./main
 
 // Spellings that match have the same number. The model knows a name by its number, and the program
 // only sees its spelling.
@@ -105,10 +105,6 @@ const day = 24 * 60 * minute
 
 type Small = Int where 0 <= it <= 3
 
-// A breach is its rule, its number of plays, the whole seconds from the first of those to the last,
-// and every place where they're logged.
-type Described = (Text, Int, Int, List<Text>)
-
 // The time on the station's clock, to the second.
 fn Row.local(self) -> Moment {
   origin + 1s * @start.floor_div(second) + 1m * @track.zone.minutes
@@ -119,6 +115,10 @@ fn Row.is_stand_in(self) -> Bool { not (1990 <= time.date(@local()).year <= 2099
 fn Row.date(self) -> Text { copy time.format(@local())[..10] }
 
 fn Row.is_entry(self) -> Bool { @damage is none | some(:no_artist) and not @is_stand_in() }
+
+fn Row.is_problem(self) -> Bool {
+  @damage is not some(:blank) and (@damage is not none or @is_stand_in())
+}
 
 fn Row.csv(self) -> List<u8> {
   micros = @start.floor_mod(second)
@@ -273,17 +273,26 @@ fn dates_shown(counted: [Counted]) -> List<Text> {
   dates.values()
 }
 
+// What the model and the report have to agree on about a breach. Its rule is "Artist" or "Album".
+data Breach {
+  rule: Text,
+  plays: Int,
+  seconds: Int,        // from its first play to its last, rounded down
+  places: List<Text>,  // everywhere that its plays are logged, sorted
+}
+
+Breach is Ordered
+
+fn Breach.is_part_of(self, other: Breach) -> Bool {
+  other.plays > @plays and @places.all(place => other.places.has(place))
+}
+
 // Tries every window for every name, and keeps those that aren't part of a fuller one.
-fn expected_breaches(
-  groups: [List<Counted>],
-  rule: Str,
-  limit: Int,
-  date: Text?,
-) -> List<Described> {
-  var breaches = List<Described>()
+fn breaches_among(groups: [List<Counted>], rule: Str, limit: Int, date: Text?) -> List<Breach> {
+  var breaches = List<Breach>()
   for named in groups {
     // What a window holds only changes as one of its edges passes a play.
-    var over = List<Described>()
+    var over = List<Breach>()
     for edge in named.map(each => each.row.start) {
       for opens in [edge - window, edge - window + 1, edge, edge + 1] {
         inside = named.filter(each => opens <= each.row.start < opens + window)
@@ -293,16 +302,76 @@ fn expected_breaches(
         if date is some(asked) and not dates_shown(counted).has(asked) { continue }
         starts = inside.map(each => each.row.start).sorted()
         seconds = (starts[starts.size - 1] - starts[0]) / second
-        over.push_unique((rule, played.size, seconds, inside.map(each => each.place).sorted()))
+        places = inside.map(each => each.place).sorted()
+        over.push_unique(Breach { rule, plays: played.size, seconds, places })
       }
     }
 
-    breaches += over.filter(breach => {
-      not over.any(other => other.1 > breach.1 and breach.3.all(place => other.3.has(place)))
-    })
+    breaches += over.filter(breach => not over.any(other => breach.is_part_of(other)))
   }
 
   breaches
+}
+
+// One run of the command. Its logs are 0.csv and 1.csv.
+data Case {
+  rows: List<Row>,
+  artist_limit: Int,
+  album_limit: Int,
+  list: List<Listing> = [],
+  date: Text? = none,
+}
+
+// Returns each row's log and line, as the report gives them.
+fn Case.places(self) -> List<Text> {
+  var last_lines = [1, 1], places = List<Text>()
+  for row in @rows {
+    log = Int(row.track.is_in_second_log)
+    last_lines[log] += 1
+    places.push("{log}.csv:{last_lines[log]}")
+  }
+
+  places
+}
+
+fn Case.expected_breaches(self) -> List<Breach> {
+  list = Numbered.of(@list)
+  artists = groups_of(@rows, @places(), list, "Artist")
+  albums = groups_of(@rows, @places(), list, "Album")
+  breaches = breaches_among(artists, "Artist", @artist_limit, @date)
+    + breaches_among(albums, "Album", @album_limit, @date)
+  breaches.sorted()
+}
+
+// Returns the place of each, or the date for a day that has no entry.
+fn Case.expected_problems(self) -> List<Text> {
+  places = @places()
+  var problems = List<Text>()
+  for at, row in @rows {
+    if row.is_problem() { problems.push(places[at]) }
+  }
+
+  if @date is some(asked) and not @rows.any(row => row.is_entry() and row.date() == asked) {
+    problems.push(asked)
+  }
+
+  problems.sorted()
+}
+
+// Saves the logs and the list on a simulated machine, and runs the real command on them.
+fn Case.run(self) -> CommandResult {
+  var logs = [copy header.bytes, copy header.bytes]
+  for row in @rows { logs[Int(row.track.is_in_second_log)] += row.csv() }
+  listings = @list.map(listing => listing.csv())
+
+  var options = "--artist-limit {@artist_limit} --album-limit {@album_limit}"
+  if not @list.is_empty() { options += " --names names.csv" }
+  if @date is some(asked) { options += " --day {asked}" }
+  machine.run("{options} 0.csv 1.csv", [
+    ("0.csv", logs[0]),
+    ("1.csv", logs[1]),
+    ("names.csv", names_csv_of(listings.map(line => line[..]))),
+  ])
 }
 
 fn number_in(word: Str) -> Int {
@@ -310,8 +379,8 @@ fn number_in(word: Str) -> Int {
 }
 
 // Reads the breaches back from the report, as a person would.
-fn reported_breaches(text: Str) -> List<Described> {
-  var breaches = List<Described>()
+fn reported_breaches(text: Str) -> List<Breach> {
+  var breaches = List<Breach>()
   for section in text.split_text("\n\n") {
     rule = section.cut(' ').0
     table_rows = section.lines().filter(line => line.contains(".csv:"))
@@ -322,7 +391,12 @@ fn reported_breaches(text: Str) -> List<Described> {
       places = table_rows[number_in(first) - 1..number_in(last)]
         .flat_map(row => row.words().filter(word => word.contains(".csv:")))
         .map(place => copy place.trim_suffix(","))
-      breaches.push((rule, number_in(count), span, places.sorted()))
+      breaches.push(Breach {
+        rule,
+        plays: number_in(count),
+        seconds: span,
+        places: places.sorted(),
+      })
     }
   }
 
@@ -337,60 +411,23 @@ fn reported_problems(text: Str) -> List<Text> {
     .sorted()
 }
 
-fn expect_agreement(
-  rows: [Row],
-  artist_limit: Int,
-  album_limit: Int,
-  list: [Listing] = [],
-  date: Text? = none,
-) {
-  var files: List<List<List<u8>>> = [[copy header.bytes], [copy header.bytes]]
-  var places = List<Text>(), problems = List<Text>()
-  for row in rows {
-    file = Int(row.track.is_in_second_log)
-    files[file].push(row.csv())
-    place = "{file}.csv:{files[file].size}"
-    places.push(place)
-    if row.damage is some(:blank) { continue }
-    if row.damage is not none or row.is_stand_in() { problems.push(place) }
+fn expect_agreement(case: Case) {
+  outcome = case.run()
+  if Numbered.of(case.list).is_refused() {
+    expect outcome.exit_code == 2 and outcome.stdout == "" and outcome.stderr.contains("names.csv:")
+    return
   }
 
-  if date is some(asked) and not rows.any(row => row.is_entry() and row.date() == asked) {
-    problems.push(asked)
+  breaches = case.expected_breaches()
+  problems = case.expected_problems()
+  exit_code = if not breaches.is_empty() { 1 } else if not problems.is_empty() { 3 } else { 0 }
+  expect reported_breaches(outcome.stdout) == breaches
+  expect reported_problems(outcome.stdout) == problems
+  expect outcome.stdout.contains("clean") == (exit_code == 0)
+  expect outcome.exit_code == exit_code
+  if case.date is some(asked) {
+    expect outcome.stdout.ends_with(". This covers {asked} only.\n")
   }
-
-  scenarios.run(main.main, autostart: false, () => {
-    for file, lines in files { write_file("{file}.csv", lines.flatten()) }
-    written = list.map(listing => listing.csv())
-    write_file("names.csv", names_csv_of(written.map(line => line[..])))
-    var options = if list.is_empty() { "" } else { "--names names.csv " }
-    if date is some(asked) { options += "--day {asked} " }
-    outcome =
-      run_command("{options}--artist-limit {artist_limit} --album-limit {album_limit} 0.csv 1.csv")
-
-    numbered = Numbered.of(list)
-    if numbered.is_refused() {
-      expect outcome.exit_code == 2
-        and outcome.stdout == ""
-        and outcome.stderr.contains("names.csv:")
-      return
-    }
-
-    breaches = expected_breaches(
-      groups_of(rows, places, numbered, "Artist"),
-      "Artist",
-      artist_limit,
-      date,
-    ) + expected_breaches(groups_of(rows, places, numbered, "Album"), "Album", album_limit, date)
-    exit_code = if not breaches.is_empty() { 1 } else if not problems.is_empty() { 3 } else { 0 }
-    expect reported_breaches(outcome.stdout) == breaches.sorted()
-    expect reported_problems(outcome.stdout) == problems.sorted()
-    expect outcome.stdout.contains("clean") == (exit_code == 0)
-    expect outcome.exit_code == exit_code
-    if date is some(asked) {
-      expect outcome.stdout.ends_with(". This covers {asked} only.\n")
-    }
-  })
 }
 
 // Plays start on a coarse grid, so that ties, repeats and plays on a window's edge are common.
@@ -399,22 +436,33 @@ const step = 45 * minute
 
 test "the report has exactly the model's breaches" (
   played: List<(Track, Slot)>,
-  artist: Small,
-  album: Small,
+  artist_limit: Small,
+  album_limit: Small,
 ) with scenarios {
-  expect_agreement(played.map(((track, slot)) => Row { track, start: slot * step }), artist, album)
+  rows = played.map(((track, slot)) => Row { track, start: slot * step })
+  expect_agreement(Case { rows, artist_limit, album_limit })
+}
+
+// A play at one of only a few starts, whose artist may be left blank.
+data Crowded { track: Track, slot: Small, has_artist: Bool }
+
+const two_starts = [0, step]
+const four_starts = [0, 2 * step, 4 * step, 6 * step]
+
+fn rows_at(starts: [Int], played: [Crowded]) -> List<Row> {
+  played.map(play => Row {
+    track: play.track,
+    start: starts[play.slot % starts.size],
+    damage: if play.has_artist { none } else { :no_artist },
+  })
 }
 
 test "the model agrees when many entries share a moment, and some are half filled" (
-  played: List<(Track, Bool, Bool)>,
-  artist: Small,
-  album: Small,
+  played: List<Crowded>,
+  artist_limit: Small,
+  album_limit: Small,
 ) with scenarios {
-  rows = played.map(((track, is_later, has_artist)) => {
-    Row { track, start: Int(is_later) * step, damage: if has_artist { none } else { :no_artist } }
-  })
-
-  expect_agreement(rows, artist, album)
+  expect_agreement(Case { rows: rows_at(two_starts, played), artist_limit, album_limit })
 }
 
 // Most drawn lists have a flaw, so this leaves out the rows that would make one.
@@ -428,32 +476,27 @@ fn without_flaws(list: [Listing]) -> List<Listing> {
 }
 
 test "the model agrees with any names list" (
-  played: List<(Track, Small, Bool)>,
-  list: ShortList,
+  played: List<Crowded>,
+  drawn: ShortList,
   is_mended: Bool,
-  artist: Small,
-  album: Small,
+  artist_limit: Small,
+  album_limit: Small,
 ) with scenarios {
-  rows = played.map(((track, slot, has_artist)) => {
-    Row { track, start: slot * 2 * step, damage: if has_artist { none } else { :no_artist } }
-  })
-
-  expect_agreement(rows, artist, album, if is_mended { without_flaws(list) } else { list })
+  rows = rows_at(four_starts, played)
+  list: List<Listing> = if is_mended { without_flaws(drawn) } else { drawn }
+  expect_agreement(Case { rows, artist_limit, album_limit, list })
 }
 
 // These plays are around midnight, so a start's zone often decides which date it has.
 test "the model agrees on one day, whose breaches may cross midnight" (
-  played: List<(Track, Small, Bool)>,
-  list: ShortList,
-  artist: Small,
-  album: Small,
+  played: List<Crowded>,
+  drawn: ShortList,
+  artist_limit: Small,
+  album_limit: Small,
 ) with scenarios {
-  rows = played.map(((track, slot, has_artist)) => {
-    Row { track, start: slot * 2 * step, damage: if has_artist { none } else { :no_artist } }
-  })
-
+  rows = rows_at(four_starts, played)
   for date in ["2027-12-31", "2028-01-01"] {
-    expect_agreement(rows, artist, album, without_flaws(list), date)
+    expect_agreement(Case { rows, artist_limit, album_limit, list: without_flaws(drawn), date })
   }
 }
 
@@ -480,23 +523,24 @@ table Nudge    | micros: Int {
 
 test "the model agrees on far-off days, just off the grid, and among bad rows" (
   played: List<(Track, Day, Slot, Nudge, Damage?)>,
-  artist: Small,
-  album: Small,
+  artist_limit: Small,
+  album_limit: Small,
 ) with scenarios {
   rows = played.map(((track, when, slot, nudge, damage)) => {
     Row { track, start: when.days * day + slot * step + nudge.micros, damage }
   })
 
-  expect_agreement(rows, artist, album)
-  if rows.first() is some(row) { expect_agreement(rows, artist, album, date: row.date()) }
+  case = Case { rows, artist_limit, album_limit }
+  expect_agreement(case)
+  if rows.first() is some(row) { expect_agreement(Case { ..case, date: row.date() }) }
 }
 
 // Generated lists are short, so this makes a station's week, with starts at any microsecond.
 test "the model agrees over a week of logs" (
   seed: u32,
-  list: ShortList,
-  artist: Small,
-  album: Small,
+  drawn: ShortList,
+  artist_limit: Small,
+  album_limit: Small,
 ) with scenarios {
   var rng = random.new(seed), rows = List<Row>()
   for _ in 0..200 {
@@ -526,6 +570,7 @@ test "the model agrees over a week of logs" (
     }
   }
 
-  expect_agreement(rows, artist, album, without_flaws(list))
-  expect_agreement(rows, artist, album, without_flaws(list), rows[0].date())
+  case = Case { rows, artist_limit, album_limit, list: without_flaws(drawn) }
+  expect_agreement(case)
+  expect_agreement(Case { ..case, date: rows[0].date() })
 }

@@ -148,7 +148,7 @@ test "an album's rows are followed, and a shared title is one album for each lea
 
 test "a list with no rows changes nothing" with scenarios {
   log = csv_of(["Late,Queen,Jazz,Mustapha,2027-01-04T23:00:00-05:00"])
-  files = [("a.csv", log), ("names.csv", names_csv_of([]))]
+  files: List<(Str, [u8])> = [("a.csv", log), ("names.csv", names_csv_of([]))]
   expect run("--artist-limit 2 --album-limit 1 --names names.csv a.csv", files)
     == run("--artist-limit 2 --album-limit 1 a.csv", files)
 }

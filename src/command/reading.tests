@@ -116,7 +116,7 @@ test "a spreadsheet's export is read, and each bad row is named by its line" wit
 }
 
 test "a log that's empty or missing, or has a bad header, is one problem" with scenarios {
-  files: List<(Str, Text)> = [
+  files: List<(Str, [u8])> = [
     ("empty.csv", "\n,,\n"),
     ("short.csv", "\nshow,artist,title,start\nNoon,Queen,Mustapha,2027-01-05T12:00:00Z\n"),
     (
