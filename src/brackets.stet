@@ -48,6 +48,8 @@ pub fn pair_up(take brackets: List<Bracket>) -> List<Pair> {
 // Among the brackets of these shapes, pairs each closing one with the last that's still open.
 // Returns the pairs, and leaves all the other brackets in order.
 fn remove_pairs(edit brackets: List<Bracket>, shapes: [Shape]) -> List<Pair> {
+  if brackets.is_empty() { return [] }
+
   var pairs = List<Pair>(), opened = List<Bracket>(), skipped = List<Bracket>()
   for bracket in brackets {
     if not shapes.has(bracket.shape) {

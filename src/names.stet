@@ -95,7 +95,11 @@ fn with_ampersands(name: Str) -> Text {
 pub fn is_letter_or_digit(char: Char) -> Bool { unicode.is_letter(char) or unicode.is_digit(char) }
 
 // Whether matching would ignore all of this text if it came after a name.
-pub fn is_ignored_ending(text: Str) -> Bool { inner_key(text) is "" | ",the" | ", the" }
+pub fn is_ignored_ending(text: Str) -> Bool {
+  // A key is slow to make, and a guest's name nearly always begins with a letter or a digit.
+  if text.trim_start().get(0) is some('0'..='9' | 'A'..='Z' | 'a'..='z') { return false }
+  inner_key(text) is "" | ",the" | ", the"
+}
 
 // Drops one closing ", the" and then one opening "the", unless nothing would be left. The name is
 // in lower case, with single spaces between its words and none around them.
