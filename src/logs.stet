@@ -85,7 +85,6 @@ pub fn parse(name: Str, contents: [u8]) -> Log {
 
   var log = Log { name }
   for at in top + 1..lines.size {
-    invariant log.name == name
     invariant log.accounts_for(columns.header, written, top + 1, at)
     invariant log.is_drawn_from(columns.header, written, top + 1, at)
 

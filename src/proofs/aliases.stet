@@ -92,6 +92,7 @@ proof fn no_circle_is_left(
   require is_finished(aliases.ends, rows, order, by_name)
   claim every path: List<Row> { not is_circle(path, rows) } by {
     if is_circle(path, rows) {
+      // Each row leads on, since its "counts as" is the name of the circle's next row.
       prove every at in 0..path.size { leads_on(path[at], by_name) } by {
         next = if at + 1 < path.size { path[at + 1] } else { path[0] }
         prove rows.has(next) and next.name.key == path[at].counts_as.key

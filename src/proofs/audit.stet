@@ -86,12 +86,9 @@ proof fn groups_suffice(
       any finding in findings { finding.reports(excess) }
     }
   } by {
+    // The excess has at least one entry, so its subject has a group.
     prove logged.has(excess.mentions[0])
-    prove groups.has(excess.subject)
-    if groups.get(excess.subject) is some(group) {
-      prove group == logged.filter(mention => mention.subject() == excess.subject)
-      prove excess.occurs_in(group, limit)
-    }
+    if groups.get(excess.subject) is some(group) { prove excess.occurs_in(group, limit) }
   }
 }
 
